@@ -1,0 +1,27 @@
+# Notes
+
+## Open questions
+- **How does a seed survive a restart, if nobody can read it back?** A seed that's enrolled in the
+  ordinary way can't leave memory at all. A service that keeps enrolments on disk has to name a
+  storage key at enrolment, while it still has the seed anyway, and its store then gets an encrypted
+  copy. Whoever holds both that key and the store's contents can decrypt those seeds.
+- **What if a user re-enrols with the seed that they already have?** "Starts afresh" would let a
+  used code in again, against "never accepted twice". We chose the safer one: the skew is forgotten,
+  but used steps stay used. Only the current seed is compared, so going back to an earlier seed
+  after a different one does start afresh. Services should make a new seed for each enrolment.
+- **What's the fixed bound on the skew?** The spec gives no number. It's 10 steps either way, which
+  is five minutes at the usual step length.
+- **What if a phone's clock is put right after it has drifted?** The window is centred on the skew,
+  as the spec says, so once the skew is larger than the window's width, a correct clock is outside
+  it. That user has to re-enrol, or be checked with a wider window until the skew has come back.
+
+## Rules that must always hold
+1. Nobody signs in with a code that I've already used, or an older one, even at the same moment as
+   me or through another server.
+2. A code lets me in only if it's my seed's code for a step in the window around my learned skew,
+   and an unused one from that window does let me in.
+3. My skew moves by at most one step for each sign-in, never passes the bound, and isn't moved by
+   anyone's wrong guesses.
+4. My code has exactly the configured number of digits, and its leading zeros count.
+5. My seed is never printed, logged or returned.
+6. When I re-enrol with a new seed, the old seed stops working and nothing learned about it is kept.
