@@ -1,0 +1,80 @@
+// Imports seeds, and works out their codes as RFC 4226 does. No other module can see inside a seed.
+
+import codec
+import hashes
+
+sealed Hidden
+
+pub type Hash = sha1 | sha256 | sha512
+pub type Digits = Int where 6 <= it <= 8
+
+// How many whole step lengths have passed since the start of 1970.
+pub type Step = Int where it >= 0
+
+// It holds none of the rejected text, since a mistyped seed is still most of a seed.
+pub type InvalidSeed = empty | not_base32
+
+InvalidSeed is Shown {
+  fn text(self) -> LogLine {
+    match self {
+      :empty => "the seed is empty"
+      :not_base32 => "the seed isn't base32"
+    }
+  }
+}
+
+// A store is handed these, so a `pub` method here would be open to every caller.
+pub type Seed { key: Hidden<Key>, hash: Hash }
+
+type Key = List<u8> where it.size > 0
+
+pub fn from_base32(text: Str, hash: Hash) -> Seed fails InvalidSeed {
+  Seed { key: Hidden(decode(text)), hash }
+}
+
+// Like authenticator apps, this ignores case, spaces, padding and any bits after the last whole
+// byte. Many services make a seed from random letters, so those bits often aren't zero.
+fn decode(text: Str) -> Key fails InvalidSeed {
+  var letters = text.replace(" ", "")
+  while letters.ends_with("=") { _ = letters.pop() }
+  whole_bytes = letters.size * 5 / 8
+  filler = "A".repeat(letters.size.round_up(8) - letters.size)
+  var bytes = codec.from_base32(letters + filler) else fail InvalidSeed.not_base32
+  bytes.truncate(whole_bytes)
+  Key.of(bytes) else fail InvalidSeed.empty
+}
+
+internal fn Seed.code(self, step: Step, digits: Digits) -> List<u8> {
+  claim result.size == digits
+  claim result.all(byte => '0' <= byte <= '9')
+
+  last_digits(@number(step), digits)
+}
+
+// RFC 4226's "dynamic truncation", in which the HMAC's last byte picks 31 of its bits.
+fn Seed.number(self, step: Step) -> u32 {
+  counter = u64(step).be_bytes()
+  mac = match @hash {
+    :sha1 => hashes.hmac(:sha1, reveal @key, counter)
+    :sha256 => hashes.hmac(:sha256, reveal @key, counter)
+    :sha512 => hashes.hmac(:sha512, reveal @key, counter)
+  }
+
+  bytes = mac.to_send()
+  offset = bytes[bytes.size - 1] & 0x0f
+  word = bytes.be32(offset) else panic("an HMAC has at least 20 bytes")
+  word & 0x7fff_ffff
+}
+
+fn last_digits(number: u32, count: Digits) -> List<u8> {
+  claim result.size == count
+  claim result.all(byte => '0' <= byte <= '9')
+
+  var digits = List.filled(count, u8('0')), rest = number
+  for i in reverse 0..count {
+    digits[i] = '0' + u8(rest % 10)
+    rest /= 10
+  }
+
+  digits
+}
