@@ -1,0 +1,143 @@
+// What's known about one user, and the rules for accepting their codes. Nothing here uses a port.
+
+import sha256
+import ./seeds { Digits, Hash, InvalidSeed, Seed, Step }
+
+// The most steps by which a window can be moved from the current step, in either direction.
+pub const max_skew = 10
+
+pub type Skew = Int where -max_skew <= it <= max_skew
+pub type StepLength = Duration where it > 0s
+
+// How an app makes its codes. The app is told this once, along with the seed, so it belongs to the
+// enrolment. The defaults are what apps assume when they aren't told.
+pub data Format { digits: Digits = 6, step_length: StepLength = 30s, hash: Hash = :sha1 }
+
+pub type Refusal = not_enrolled | malformed | wrong | already_used
+
+Refusal is Shown {
+  fn text(self) -> LogLine {
+    match self {
+      :not_enrolled => "the user isn't enrolled"
+      :malformed => "the code doesn't have the right number of digits"
+      :wrong => "the code is wrong or has expired"
+      :already_used => "the code, or a later one, has already been used"
+    }
+  }
+}
+
+pub type Enrolment {
+  seed: Seed,
+  pub readonly digits: Digits,
+  pub readonly step_length: StepLength,
+  pub readonly skew: Skew = 0,  // It's positive if the user's clock is ahead.
+  pub readonly last_step: Step? = none,
+}
+
+pub fn start(seed: Str, format: Format) -> Enrolment fails InvalidSeed {
+  claim if succeeds { result.skew == 0 and result.last_step is none }
+  claim if succeeds {
+    result.digits == format.digits and result.step_length == format.step_length
+  }
+
+  Enrolment {
+    seed: seeds.from_base32(seed, format.hash),
+    digits: format.digits,
+    step_length: format.step_length,
+  }
+}
+
+// Uses up the code's step and learns from it. `width` is the number of steps on each side of the
+// window's centre.
+internal fn Enrolment.accept(edit self, code: Str, now: Moment, width: Size) fails Refusal {
+  spec was = old self
+
+  claim if succeeds { is_acceptance(was, self, code, now, width) } else { identical(self, was) }
+  claim every step: Step {
+    if was.is_in_window(step, now, width) and was.has_code(step, code) {
+      succeeds or was.is_replay(code, now, width)
+    }
+  }
+
+  if code.size != @digits or not code.bytes.all(byte => byte.is_digit()) { fail :malformed }
+
+  // Two steps can have the same code by chance, so a match with a used step always refuses it, even
+  // if an unused one matches too. The last used step counts even once it has left the window.
+  if @last_step is some(last) and @matches(last, code) { fail :already_used }
+
+  current = now.micros().floor_div(@step_length.micros())
+  centre = current + @skew
+  first = max(centre - width, 0)
+  var latest: Step? = none
+  for step in first..centre + width + 1 {
+    invariant if latest is some(found) {
+      first <= found < step and @has_code(found, code) and not @has_used(found)
+    }
+
+    invariant every seen in first..step {
+      if @has_code(seen, code) { latest is not none and not @has_used(seen) }
+    }
+
+    if not @matches(step, code) { continue }
+    if @last_step is some(last) and step <= last { fail :already_used }
+    latest = step
+  }
+
+  step = latest else fail :wrong
+  @last_step = step
+  @skew = (@skew + (step - centre).sign()).clamp(-max_skew, max_skew)
+}
+
+fn Enrolment.matches(self, step: Step, code: Str) -> Bool {
+  sha256.constant_time_eq(@seed.code(step, @digits), code)
+}
+
+// Says that `next` is what `was` may become when it accepts this code.
+pub spec fn is_acceptance(
+  was: Enrolment,
+  next: Enrolment,
+  code: Str,
+  now: Moment,
+  width: Size,
+) -> Bool {
+  step = next.last_step else return false
+  offset = step - was.step_at(now)
+  learned = if offset > was.skew and was.skew < max_skew {
+    was.skew + 1
+  } else if offset < was.skew and was.skew > -max_skew {
+    was.skew - 1
+  } else {
+    was.skew
+  }
+
+  was.has_code(step, code)
+    and was.is_in_window(step, now, width)
+    and not was.has_used(step)
+    and not was.is_replay(code, now, width)
+    and next.skew == learned
+    and identical(next, Enrolment { ..was, skew: next.skew, last_step: step })
+}
+
+spec fn Enrolment.step_at(self, now: Moment) -> Int {
+  now.micros().floor_div(@step_length.micros())
+}
+
+spec fn Enrolment.is_in_window(self, step: Int, now: Moment, width: Size) -> Bool {
+  @skew - width <= step - @step_at(now) <= @skew + width
+}
+
+spec fn Enrolment.has_code(self, step: Step, code: Str) -> Bool {
+  @seed.code(step, @digits) == code.bytes
+}
+
+internal spec fn Enrolment.has_used(self, step: Int) -> Bool {
+  @last_step is some(last) and step <= last
+}
+
+spec fn Enrolment.is_replay(self, code: Str, now: Moment, width: Size) -> Bool {
+  any step: Step {
+    @has_code(step, code)
+      and @has_used(step)
+      and (step == @last_step or @is_in_window(step, now, width))
+  }
+}
