@@ -2,8 +2,10 @@
 
 import codec
 import hashes
+import ./timecode
 
-sealed Hidden
+// A store may keep a seed and give it back, and no other port may be sent one.
+sealed Hidden from host to timecode.Store.save
 
 pub type Hash = sha1 | sha256 | sha512
 pub type Digits = Int where 6 <= it <= 8
@@ -24,12 +26,12 @@ InvalidSeed is Shown {
 }
 
 // A store is handed these, so a `pub` method here would be open to every caller.
-pub type Seed { key: Hidden<Key>, hash: Hash }
+pub type Seed { key: Frozen<Hidden<Key>>, hash: Hash }
 
 type Key = List<u8> where it.size > 0
 
 pub fn from_base32(text: Str, hash: Hash) -> Seed fails InvalidSeed {
-  Seed { key: Hidden(decode(text)), hash }
+  Seed { key: Frozen.of(Hidden(decode(text))), hash }
 }
 
 // Like authenticator apps, this ignores case, spaces, padding and any bits after the last whole
@@ -54,10 +56,11 @@ internal fn Seed.code(self, step: Step, digits: Digits) -> List<u8> {
 // RFC 4226's "dynamic truncation", in which the HMAC's last byte picks 31 of its bits.
 fn Seed.number(self, step: Step) -> u32 {
   counter = u64(step).be_bytes()
+  key = reveal @key.value
   mac = match @hash {
-    :sha1 => hashes.hmac(:sha1, reveal @key, counter)
-    :sha256 => hashes.hmac(:sha256, reveal @key, counter)
-    :sha512 => hashes.hmac(:sha512, reveal @key, counter)
+    :sha1 => hashes.hmac(:sha1, key, counter)
+    :sha256 => hashes.hmac(:sha256, key, counter)
+    :sha512 => hashes.hmac(:sha512, key, counter)
   }
 
   bytes = mac.to_send()

@@ -1,0 +1,76 @@
+with timecode
+
+const seed_a = "GEZDGNBVGY3TQOJQGEZDGNBVGY3TQOJQ"
+const seed_b = "JBSWY3DPEHPK3PXP"
+
+test "a code from RFC 6238 is accepted once" {
+  Time.moment = Moment.from_seconds(1_111_111_109)
+  enrol("ann", seed_a, Format { digits: 8 })
+  expect verify("ann", "081804") fails :malformed
+  expect verify("ann", "07081805") fails :wrong
+  expect verify("ann", "07081804") succeeds
+  expect verify("ann", "07081804") fails :already_used
+}
+
+test "each format is kept with its enrolment" {
+  format = Format { digits: each(6, 7, 8), step_length: each(30s, 60s), hash: each(Hash.all) }
+  enrol("ann", seed_a, format)
+  expect verify("ann", app_code(seed_a, Time.now(), format)) succeeds
+}
+
+test "the window is one step on each side, unless the caller says otherwise" {
+  enrol("ann", seed_a)
+  expect verify("ann", app_code(seed_a, Time.now() + 60s)) fails :wrong
+  expect verify("ann", app_code(seed_a, Time.now() - 30s), width: 0) fails :wrong
+  expect verify("ann", app_code(seed_a, Time.now() - 30s)) succeeds
+  expect verify("ann", app_code(seed_a, Time.now() + 30s), width: 2) succeeds
+}
+
+test "each user has their own seed, skew and used steps" {
+  enrol("ann", seed_a)
+  enrol("bo", seed_b)
+  expect verify("cy", app_code(seed_a, Time.now())) fails :not_enrolled
+  expect verify("bo", app_code(seed_a, Time.now())) fails :wrong
+  verify("ann", app_code(seed_a, Time.now() + 30s))
+  verify("bo", app_code(seed_b, Time.now() - 30s))
+  expect Store.enrolment("ann")?.skew == 1 and Store.enrolment("bo")?.skew == -1
+}
+
+test "a user who re-enrols starts afresh" {
+  enrol("ann", seed_a)
+  verify("ann", app_code(seed_a, Time.now() + 30s))
+  enrol("ann", seed_b)
+  expect Store.enrolment("ann")?.skew == 0
+  expect verify("ann", app_code(seed_a, Time.now() + 60s), width: 2) fails :wrong
+  expect verify("ann", app_code(seed_b, Time.now() - 30s)) succeeds
+}
+
+test "a bad seed leaves the enrolment as it was" {
+  enrol("ann", seed_a)
+  expect enrol("ann", "not a seed!") fails :not_base32
+  expect verify("ann", app_code(seed_a, Time.now())) succeeds
+}
+
+test "nothing succeeds unless the store says that it was saved" {
+  enrol("ann", seed_a)
+  answer: Store.save = each(:failed, :timed_out, :canceled, :malformed, :cut_short(:saved))
+  Store.save.answer_next(answer)
+  expect verify("ann", app_code(seed_a, Time.now())) fails :unavailable
+  Store.save.answer_next(answer)
+  expect enrol("ann", seed_b) fails :unavailable
+}
+
+test "a store that's down isn't taken for a missing user" {
+  Store.is_down = true
+  expect verify("ann", "123456") fails :unavailable
+  expect enrol("ann", seed_a) fails :unavailable
+}
+
+test "conflicts are retried, but not forever" {
+  enrol("ann", seed_a)
+  for _ in 0..20 { Store.save.answer_next(:conflict) }
+  expect verify("ann", app_code(seed_a, Time.now())) fails :contended
+  expect enrol("ann", seed_b) fails :contended
+  for _ in 0..9 { Store.save.answer_next(:conflict) }
+  expect verify("ann", app_code(seed_a, Time.now())) succeeds
+}
