@@ -47,6 +47,14 @@ pub fn start(seed: Str, format: Format) -> Enrolment fails InvalidSeed {
   }
 }
 
+// Prepares a new enrolment to take the place of `earlier`. If it would make the same codes, the
+// used steps stay used, or repeating an enrolment would let a code in for a second time.
+internal fn Enrolment.take_over_from(edit self, earlier: Enrolment) {
+  if @seed.is_same_as(earlier.seed) and @step_length == earlier.step_length {
+    @last_step = earlier.last_step
+  }
+}
+
 // Uses up the code's step and learns from it. `width` is the number of steps on each side of the
 // window's centre.
 internal fn Enrolment.accept(edit self, code: Str, now: Moment, width: Size) fails Refusal {
@@ -90,6 +98,10 @@ internal fn Enrolment.accept(edit self, code: Str, now: Moment, width: Size) fai
 
 fn Enrolment.matches(self, step: Step, code: Str) -> Bool {
   sha256.constant_time_eq(@seed.code(step, @digits), code)
+}
+
+internal spec fn Enrolment.has_same_codes(self, other: Enrolment) -> Bool {
+  @seed.is_same_as(other.seed) and @step_length == other.step_length
 }
 
 // Says that `next` is what `was` may become when it accepts this code.

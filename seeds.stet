@@ -2,6 +2,7 @@
 
 import codec
 import hashes
+import sha256
 import ./timecode
 
 // A store may keep a seed and give it back, and no other port may be sent one.
@@ -44,6 +45,10 @@ fn decode(text: Str) -> Key fails InvalidSeed {
   var bytes = codec.from_base32(letters + filler) else fail InvalidSeed.not_base32
   bytes.truncate(whole_bytes)
   Key.of(bytes) else fail InvalidSeed.empty
+}
+
+internal fn Seed.is_same_as(self, other: Seed) -> Bool {
+  @hash == other.hash and sha256.constant_time_eq(reveal @key.value, reveal other.key.value)
 }
 
 internal fn Seed.code(self, step: Step, digits: Digits) -> List<u8> {

@@ -56,9 +56,27 @@ const max_attempts = 10
 // Imports a user's seed, given in base32 as it is to their app, and replaces any that they had.
 pub fn enrol(user: Str, seed: Str, format: Format = Format {}) fails InvalidSeed | StoreError
     uses Store {
+  // It starts afresh, except that enrolling the same seed again doesn't bring a used step back.
+  claim before Store.save(saved_user, next, expected) {
+    saved_user == user
+      and next.skew == 0
+      and if expected is some(revision) {
+        last Store.load(user) returned :found(was, loaded)
+          and loaded == revision
+          and next.last_step == if next.has_same_codes(was) { was.last_step } else { none }
+      } else {
+        next.last_step is none
+      }
+  }
+
+  claim succeeds == Store.save returned :saved
+
   fresh = enrolments.start(seed, format)
   for _ in 0..max_attempts {
-    if save(user, copy fresh, load(user)?.1) { return }
+    existing = load(user)
+    var enrolment = copy fresh
+    if existing is some((earlier, _)) { enrolment.take_over_from(earlier) }
+    if save(user, enrolment, existing?.1) { return }
   }
 
   fail StoreError.contended

@@ -45,6 +45,24 @@ test "a user who re-enrols starts afresh" {
   expect verify("ann", app_code(seed_b, Time.now() - 30s)) succeeds
 }
 
+test "re-enrolling the same seed forgets the skew, but doesn't bring a used code back" {
+  enrol("ann", seed_a)
+  verify("ann", app_code(seed_a, Time.now() - 30s))
+  format = Format { digits: each(6, 8) }
+  enrol("ann", each(seed_a, seed_a.lower_ascii()[..]), format)
+  expect Store.enrolment("ann")?.skew == 0
+  expect verify("ann", app_code(seed_a, Time.now() - 30s, format)) fails :already_used
+  expect verify("ann", app_code(seed_a, Time.now(), format)) succeeds
+}
+
+test "the same seed starts afresh with another step length or hash" {
+  enrol("ann", seed_a)
+  verify("ann", app_code(seed_a, Time.now()))
+  format = each(Format { step_length: 60s }, Format { hash: :sha256 })
+  enrol("ann", seed_a, format)
+  expect verify("ann", app_code(seed_a, Time.now(), format)) succeeds
+}
+
 test "a bad seed leaves the enrolment as it was" {
   enrol("ann", seed_a)
   expect enrol("ann", "not a seed!") fails :not_base32
