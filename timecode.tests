@@ -1,3 +1,5 @@
+import tasks
+
 with timecode
 
 const seed_a = "GEZDGNBVGY3TQOJQGEZDGNBVGY3TQOJQ"
@@ -91,4 +93,58 @@ test "conflicts are retried, but not forever" {
   expect enrol("ann", seed_b) fails :contended
   for _ in 0..9 { Store.save.answer_next(:conflict) }
   expect verify("ann", app_code(seed_a, Time.now())) succeeds
+}
+
+fn is_accepted(code: Str) -> Bool {
+  verify("ann", code) catch _ { return false }
+  true
+}
+
+test "of several callers with one code, exactly one gets in" {
+  enrol("ann", seed_a)
+  code = app_code(seed_a, Time.now())
+  outcomes = simulate(only: [], () => tasks.map_index(3, _ => {
+    verify("ann", code) catch problem { return "{problem}" }
+    "accepted"
+  }))
+
+  expect outcomes.count(outcome => outcome == "accepted") == 1
+  expect outcomes.count(outcome => outcome == "{Refusal.already_used}") == 2
+}
+
+test "a sign-in that races with an earlier code isn't lost" {
+  enrol("ann", seed_a)
+  codes = [app_code(seed_a, Time.now()), app_code(seed_a, Time.now() + 30s)]
+  accepted = simulate(only: [], () => tasks.map_index(2, i => is_accepted(codes[i])))
+  expect accepted[1] and not codes.any(code => is_accepted(code))
+}
+
+test "a sign-in that races with a re-enrolment doesn't bring the old seed back" {
+  enrol("ann", seed_a)
+  _ = simulate(
+    only: [],
+    () => tasks.all(
+      () => is_accepted(app_code(seed_a, Time.now() + 30s)),
+      () => enrol("ann", seed_b),
+    ),
+  )
+
+  expect Store.enrolment("ann")?.skew == 0
+  expect is_accepted(app_code(seed_b, Time.now()))
+}
+
+test "whatever fails, a code is accepted at most once, even while its seed is enrolled again" {
+  enrol("ann", seed_a)
+  code = app_code(seed_a, Time.now())
+  (first, second, _) = simulate(
+    () => tasks.all(
+      () => is_accepted(code),
+      () => is_accepted(code),
+      () => enrol("ann", seed_a) catch StoreError(_) {},
+    )
+  )
+
+  expect [first, second, is_accepted(code)].count(accepted => accepted) <= 1
+  Time.advance(30s)
+  expect is_accepted(app_code(seed_a, Time.now()))
 }
