@@ -1,7 +1,9 @@
 // What's known about one user, and the rules for accepting their codes. Nothing here uses a port.
 
+part stored
+
 import sha256
-import ./seeds { Digits, Hash, InvalidSeed, Seed, Step }
+import ./seeds { Digits, Hash, Seed, Step }
 
 // The most steps by which a window can be moved from the current step, in either direction.
 pub const max_skew = 10
@@ -34,17 +36,8 @@ pub type Enrolment {
   pub readonly last_step: Step? = none,
 }
 
-pub fn start(seed: Str, format: Format) -> Enrolment fails InvalidSeed {
-  claim if succeeds { result.skew == 0 and result.last_step is none }
-  claim if succeeds {
-    result.digits == format.digits and result.step_length == format.step_length
-  }
-
-  Enrolment {
-    seed: seeds.from_base32(seed, format.hash),
-    digits: format.digits,
-    step_length: format.step_length,
-  }
+pub fn start(take seed: Seed, format: Format) -> Enrolment {
+  Enrolment { seed, digits: format.digits, step_length: format.step_length }
 }
 
 // Prepares a new enrolment to take the place of `earlier`. If it would make the same codes, the
@@ -98,6 +91,10 @@ internal fn Enrolment.accept(edit self, code: Str, now: Moment, width: Size) fai
 
 fn Enrolment.matches(self, step: Step, code: Str) -> Bool {
   sha256.constant_time_eq(@seed.code(step, @digits), code)
+}
+
+internal spec fn Enrolment.is_for(self, seed: Seed, format: Format) -> Bool {
+  identical(@seed, seed) and @digits == format.digits and @step_length == format.step_length
 }
 
 internal spec fn Enrolment.has_same_codes(self, other: Enrolment) -> Bool {

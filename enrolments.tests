@@ -1,5 +1,9 @@
 const rfc_seed = "GEZDGNBVGY3TQOJQGEZDGNBVGY3TQOJQ"
 
+fn new_user(format: Format = Format {}) -> Enrolment {
+  start(seeds.from_base32(rfc_seed, format.hash), format)
+}
+
 fn at_step(step: Int) -> Moment { Moment.from_seconds(step * 30) }
 
 fn code_for(step: Step) -> Text {
@@ -9,7 +13,7 @@ fn code_for(step: Step) -> Text {
 test "the window reaches its width on each side, and no further" {
   width = each(0, 1, 3)
   offset = each(-4..=4)
-  var user = start(rfc_seed, Format {})
+  var user = new_user()
   if offset.abs() <= width {
     user.accept(code_for(100 + offset), at_step(100), width)
     expect user.last_step == 100 + offset and user.skew == offset.sign()
@@ -19,7 +23,7 @@ test "the window reaches its width on each side, and no further" {
 }
 
 test "a step includes its first instant and not the next step's" {
-  var user = start(rfc_seed, Format { step_length: 60s })
+  var user = new_user(Format { step_length: 60s })
   expect user.accept(code_for(1), Moment.from_seconds(60) - 1us, 0) fails :wrong
   expect user.accept(code_for(1), Moment.from_seconds(120), 0) fails :wrong
   expect user.accept(code_for(1), Moment.from_seconds(60) + each(0s, 60s - 1us), 0) succeeds
@@ -27,7 +31,7 @@ test "a step includes its first instant and not the next step's" {
 
 test "the window follows a drifting clock as far as the bound" {
   direction = each(-1, 1)
-  var user = start(rfc_seed, Format {})
+  var user = new_user()
   for drift in 1..=11 {
     user.accept(code_for(drift * (100 + direction)), at_step(drift * 100), 1)
     expect user.skew == direction * min(drift, 10)
@@ -37,7 +41,7 @@ test "the window follows a drifting clock as far as the bound" {
 }
 
 test "a used code and those before it are refused, even if the clock goes back" {
-  var user = start(rfc_seed, Format {})
+  var user = new_user()
   user.accept(code_for(100), at_step(100), 1)
   expect user.accept(code_for(100), at_step(each(0, 99, 100, 101, 900)), 1) fails :already_used
   expect user.accept(code_for(99), at_step(each(98, 100)), 1) fails :already_used
@@ -46,20 +50,20 @@ test "a used code and those before it are refused, even if the clock goes back" 
 
 test "a code that two steps share is accepted only once" {
   expect code_for(153_567) == "468457" and code_for(153_569) == "468457"
-  var user = start(rfc_seed, Format {})
+  var user = new_user()
   user.accept("468457", at_step(each(153_566, 153_567, 153_568)), 1)
   expect user.accept("468457", at_step(each(153_568, 153_569)), 1) fails :already_used
 }
 
 test "a shared code stays used after a sign-in between its two steps" {
-  var user = start(rfc_seed, Format {})
+  var user = new_user()
   user.accept("468457", at_step(153_567), 1)
   user.accept(code_for(153_568), at_step(153_568), 1)
   expect user.accept("468457", at_step(153_568), 1) fails :already_used
 }
 
 test "leading zeros count, and only digits are taken" {
-  var user = start(rfc_seed, Format {})
+  var user = new_user()
   for code in ["", "152", "0000152", "00000152", "   152", "+00152", "000 152", "0001٥"] {
     expect user.accept(code, at_step(44), 1) fails :malformed
   }
@@ -68,7 +72,7 @@ test "leading zeros count, and only digits are taken" {
 }
 
 test "there are no steps before 1970, and the furthest times are safe" {
-  var user = start(rfc_seed, Format { step_length: each(1us, 30s) })
+  var user = new_user(Format { step_length: each(1us, 30s) })
   far = Moment.from_seconds(each(-576_460_752_303, 576_460_752_303))
   expect user.accept(code_for(0), far, 1) fails :wrong
   expect user.accept(code_for(0), Moment.epoch() - 1us, 0) fails :wrong
@@ -82,7 +86,7 @@ type Attempts = List<Attempt> where it.size <= 40
 
 // No two of the steps that this reaches have the same code, so the model only needs step numbers.
 test "attempts agree with a model of the spec" (attempts: Attempts) {
-  var user = start(rfc_seed, Format {}), accepted = List<Int>(), skew = 0, clock = 1000
+  var user = new_user(), accepted = List<Int>(), skew = 0, clock = 1000
   for attempt in attempts {
     clock += attempt.clock_change
     step = clock + skew + attempt.distance

@@ -2,6 +2,7 @@
 
 import codec
 import hashes
+import keys
 import sha256
 import ./timecode
 
@@ -27,13 +28,55 @@ InvalidSeed is Shown {
 }
 
 // A store is handed these, so a `pub` method here would be open to every caller.
-pub type Seed { key: Frozen<Hidden<Key>>, hash: Hash }
+pub type Seed {
+  key: Frozen<Hidden<Key>>,
+  hash: Hash,
+  // This is only ever made while the seed is imported. If it could be made later, anyone who held a
+  // Seed could read it back by choosing the storage key.
+  ciphertext: Text? = none,
+}
+
+pub data EncryptedSeed { ciphertext: Text, hash: Hash }
+
+// The storage key is too short, is used for something else, or didn't answer.
+pub type KeyUnavailable {}
+
+KeyUnavailable is Shown {
+  fn text(self) -> LogLine { "the storage key can't be used" }
+}
 
 type Key = List<u8> where it.size > 0
 
 pub fn from_base32(text: Str, hash: Hash) -> Seed fails InvalidSeed {
   Seed { key: Frozen.of(Hidden(decode(text))), hash }
 }
+
+// Like `from_base32`, but the seed also carries a copy that's encrypted for this user.
+pub fn storable_from_base32(text: Str, hash: Hash, user: Str, storage_key: keys.Key) -> Seed
+    fails InvalidSeed | KeyUnavailable {
+  key = decode(text)
+  :ok(ciphertext) = keys.Keys.seal(storage_key, context(user), key) else fail KeyUnavailable {}
+  Seed { key: Frozen.of(Hidden(key)), hash, ciphertext }
+}
+
+internal fn Seed.encrypted(self) -> EncryptedSeed? {
+  EncryptedSeed { ciphertext: try @ciphertext, hash: @hash }
+}
+
+// Returns none if the seed was encrypted for another user or with another key, or has been changed.
+pub fn decrypt(seed: EncryptedSeed, user: Str, storage_key: keys.Key) -> Seed?
+    fails KeyUnavailable {
+  bytes = keys.unseal(storage_key, context(user), seed.ciphertext) catch _ {
+    fail KeyUnavailable {}
+  }
+
+  key = try Key.of(try bytes)
+  Seed { key: Frozen.of(Hidden(key)), hash: seed.hash, ciphertext: seed.ciphertext }
+}
+
+// Naming the user stops anyone from copying their own stored seed into someone else's row. Stored
+// seeds depend on these exact words.
+fn context(user: Str) -> Text { "timecode seed for {user}" }
 
 // Like authenticator apps, this ignores case, spaces, padding and any bits after the last whole
 // byte. Many services make a seed from random letters, so those bits often aren't zero.

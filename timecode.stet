@@ -5,6 +5,7 @@ pub module
 
 must only panic explicitly
 
+import keys
 import ./enrolments
 import ./seeds
 
@@ -13,10 +14,12 @@ pub type Enrolment = enrolments.Enrolment
 pub type Format = enrolments.Format
 pub type Hash = seeds.Hash
 pub type InvalidSeed = seeds.InvalidSeed
+pub type KeyUnavailable = seeds.KeyUnavailable
 pub type Refusal = enrolments.Refusal
 pub type Skew = enrolments.Skew
 pub type Step = seeds.Step
 pub type StepLength = enrolments.StepLength
+pub type StorageError = enrolments.StorageError
 
 pub const max_skew = enrolments.max_skew
 
@@ -53,9 +56,28 @@ StoreError is Shown {
 // suggests a faulty store, which mustn't keep a caller looping.
 const max_attempts = 10
 
-// Imports a user's seed, given in base32 as it is to their app, and replaces any that they had.
+// Imports a user's seed, given in base32 as it is to their app, and replaces any that they had. The
+// seed can never leave memory, so use `enrol_encrypted` if your store writes to a disk or a
+// database.
 pub fn enrol(user: Str, seed: Str, format: Format = Format {}) fails InvalidSeed | StoreError
     uses Store {
+  install(user, seeds.from_base32(seed, format.hash), format)
+}
+
+// Like `enrol`, but the store can call `Enrolment.to_bytes`, which has the seed encrypted with
+// `storage_key`. Whoever has both that key and those bytes can decrypt the seed.
+pub fn enrol_encrypted(user: Str, seed: Str, storage_key: keys.Key, format: Format = Format {})
+    fails InvalidSeed | KeyUnavailable | StoreError uses Store, keys {
+  install(user, seeds.storable_from_base32(seed, format.hash, user, storage_key), format)
+}
+
+// Reads what `Enrolment.to_bytes` wrote, given the user and the key that it was enrolled with.
+pub fn from_bytes(encoded: [u8], user: Str, storage_key: keys.Key) -> Enrolment
+    fails StorageError | KeyUnavailable uses keys {
+  enrolments.from_bytes(encoded, user, storage_key)
+}
+
+fn install(user: Str, seed: seeds.Seed, format: Format) fails StoreError {
   // It starts afresh, except that enrolling the same seed again doesn't bring a used step back.
   claim before Store.save(saved_user, next, expected) {
     saved_user == user
@@ -69,9 +91,10 @@ pub fn enrol(user: Str, seed: Str, format: Format = Format {}) fails InvalidSeed
       }
   }
 
+  claim before Store.save(_, next, _) { next.is_for(seed, format) }
   claim succeeds == Store.save returned :saved
 
-  fresh = enrolments.start(seed, format)
+  fresh = enrolments.start(copy seed, format)
   for _ in 0..max_attempts {
     existing = load(user)
     var enrolment = copy fresh
@@ -79,7 +102,7 @@ pub fn enrol(user: Str, seed: Str, format: Format = Format {}) fails InvalidSeed
     if save(user, enrolment, existing?.1) { return }
   }
 
-  fail StoreError.contended
+  fail :contended
 }
 
 // Returns if the code is accepted, and fails otherwise. `width` is the number of steps that are

@@ -1,0 +1,63 @@
+import codec
+import keys { FakeKeys, Keys }
+import timecode { Format, Store, Time, app_code }
+
+with timecode, Keys, keys.KeyChecks = FakeKeys.new()
+
+const seed = "GEZDGNBVGY3TQOJQGEZDGNBVGY3TQOJQ"
+
+fn stored_bytes() -> List<u8> {
+  (Store.enrolment("ann") else panic("Ann is enrolled")).to_bytes()
+}
+
+// Replaces Ann's enrolment with what a store on disk would have after a restart.
+fn restart(key: keys.Key) {
+  :found(enrolment, revision) = Store.load("ann") else panic("Ann is enrolled")
+  expect Store.save("ann", timecode.from_bytes(enrolment.to_bytes(), "ann", key), revision)
+    is :saved
+}
+
+test "the seed, its format, the skew and used steps all survive a restart" (format: Format) {
+  key = Keys.random()
+  timecode.enrol_encrypted("ann", seed, key, format)
+  restart(key)
+
+  // The app has just begun a step that the server hasn't reached.
+  app_time = Time.now().round_down(format.step_length)
+  Time.moment = app_time - 1us
+  code = app_code(seed, app_time, format)
+  timecode.verify("ann", code)
+  restart(key)
+  expect Store.enrolment("ann")?.skew == 1
+  expect timecode.verify("ann", code) fails :already_used
+}
+
+test "the bytes don't contain the seed" {
+  timecode.enrol_encrypted("ann", seed, Keys.random())
+  raw = "12345678901234567890"
+  for form in [raw[..], seed, codec.hex(raw), codec.base64_url(raw)] {
+    expect not stored_bytes().contains(form[..10])
+  }
+}
+
+test "a seed that was enrolled without a key can't be turned into bytes" {
+  timecode.enrol("ann", seed)
+  expect stored_bytes() fails :not_encrypted
+}
+
+test "the bytes can't be read for another user, with another key, or cut short" {
+  key = Keys.random()
+  timecode.enrol_encrypted("ann", seed, key)
+  stored = stored_bytes()
+  expect timecode.from_bytes(stored, "bo", key) fails :cannot_decrypt
+  expect timecode.from_bytes(stored, "ann", Keys.random()) fails :cannot_decrypt
+  for size in 0..stored.size {
+    expect timecode.from_bytes(stored[..size], "ann", key) fails :damaged
+  }
+}
+
+test "nobody is enrolled if the key can't be used" {
+  Keys.seal.answer_next(each(:refused, :timed_out))
+  expect timecode.enrol_encrypted("ann", seed, Keys.random()) fails timecode.KeyUnavailable(_)
+  expect Store.enrolment("ann") is none
+}
