@@ -9,6 +9,9 @@
   used code in again, against "never accepted twice". We chose the safer one: the skew is forgotten,
   but used steps stay used. Only the current seed is compared, so going back to an earlier seed
   after a different one does start afresh. Services should make a new seed for each enrolment.
+- **Which hash?** The spec asks for the library's HMAC, which is SHA-256, so that's the default. But
+  many authenticator apps only use SHA-1, whatever they're told, so an enrolment can ask for that
+  instead. It comes from sha1.stet, and not from the library.
 - **What's the fixed bound on the skew?** The spec gives no number. It's 10 steps either way, which
   is five minutes at the usual step length.
 - **What if a phone's clock is put right after it has drifted?** The window is centred on the skew,

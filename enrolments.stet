@@ -12,8 +12,8 @@ pub type Skew = Int where -max_skew <= it <= max_skew
 pub type StepLength = Duration where it > 0s
 
 // How an app makes its codes. The app is told this once, along with the seed, so it belongs to the
-// enrolment. The defaults are what apps assume when they aren't told.
-pub data Format { digits: Digits = 6, step_length: StepLength = 30s, hash: Hash = :sha1 }
+// enrolment. An app that isn't told the hash, or ignores it, uses :sha1.
+pub data Format { digits: Digits = 6, step_length: StepLength = 30s, hash: Hash = :sha256 }
 
 pub type Refusal = not_enrolled | malformed | wrong | already_used
 
@@ -54,9 +54,13 @@ internal fn Enrolment.accept(edit self, code: Str, now: Moment, width: Size) fai
   spec was = old self
 
   claim if succeeds { is_acceptance(was, self, code, now, width) } else { identical(self, was) }
+
+  // A right code is only refused as a replay. Seed.code always returns, as its own claims say.
   claim every step: Step {
-    if was.is_in_window(step, now, width) and was.has_code(step, code) {
-      succeeds or was.is_replay(code, now, width)
+    if was.seed.code(step, was.digits) returns _ {
+      if was.is_in_window(step, now, width) and was.has_code(step, code) {
+        succeeds or was.is_replay(code, now, width)
+      }
     }
   }
 

@@ -1,7 +1,7 @@
 const rfc_seed = "GEZDGNBVGY3TQOJQGEZDGNBVGY3TQOJQ"
 
-fn new_user(format: Format = Format {}) -> Enrolment {
-  start(seeds.from_base32(rfc_seed, format.hash), format)
+fn new_user(step_length: StepLength = 30s) -> Enrolment {
+  start(seeds.from_base32(rfc_seed, :sha1), Format { step_length, hash: :sha1 })
 }
 
 fn at_step(step: Int) -> Moment { Moment.from_seconds(step * 30) }
@@ -23,7 +23,7 @@ test "the window reaches its width on each side, and no further" {
 }
 
 test "a step includes its first instant and not the next step's" {
-  var user = new_user(Format { step_length: 60s })
+  var user = new_user(60s)
   expect user.accept(code_for(1), Moment.from_seconds(60) - 1us, 0) fails :wrong
   expect user.accept(code_for(1), Moment.from_seconds(120), 0) fails :wrong
   expect user.accept(code_for(1), Moment.from_seconds(60) + each(0s, 60s - 1us), 0) succeeds
@@ -72,7 +72,7 @@ test "leading zeros count, and only digits are taken" {
 }
 
 test "there are no steps before 1970, and the furthest times are safe" {
-  var user = new_user(Format { step_length: each(1us, 30s) })
+  var user = new_user(each(1us, 30s))
   far = Moment.from_seconds(each(-576_460_752_303, 576_460_752_303))
   expect user.accept(code_for(0), far, 1) fails :wrong
   expect user.accept(code_for(0), Moment.epoch() - 1us, 0) fails :wrong

@@ -1,15 +1,15 @@
 // Imports seeds, and works out their codes as RFC 4226 does. No other module can see inside a seed.
 
 import codec
-import hashes
 import keys
 import sha256
+import ./sha1
 import ./timecode
 
 // A store may keep a seed and give it back, and no other port may be sent one.
 sealed Hidden from host to timecode.Store.save
 
-pub type Hash = sha1 | sha256 | sha512
+pub type Hash = sha1 | sha256
 pub type Digits = Int where 6 <= it <= 8
 
 // How many whole step lengths have passed since the start of 1970.
@@ -95,6 +95,8 @@ internal fn Seed.is_same_as(self, other: Seed) -> Bool {
 }
 
 internal fn Seed.code(self, step: Step, digits: Digits) -> List<u8> {
+  claim never panics
+  claim terminates
   claim result.size == digits
   claim result.all(byte => '0' <= byte <= '9')
 
@@ -105,15 +107,13 @@ internal fn Seed.code(self, step: Step, digits: Digits) -> List<u8> {
 fn Seed.number(self, step: Step) -> u32 {
   counter = u64(step).be_bytes()
   key = reveal @key.value
-  mac = match @hash {
-    :sha1 => hashes.hmac(:sha1, key, counter)
-    :sha256 => hashes.hmac(:sha256, key, counter)
-    :sha512 => hashes.hmac(:sha512, key, counter)
+  mac: List<u8> = match @hash {
+    :sha1 => concat([sha1.hmac(key, counter)])
+    :sha256 => concat([sha256.hmac(key, counter).to_send()])
   }
 
-  bytes = mac.to_send()
-  offset = bytes[bytes.size - 1] & 0x0f
-  word = bytes.be32(offset) else panic("an HMAC has at least 20 bytes")
+  offset = mac[mac.size - 1] & 0x0f
+  word = mac.be32(offset) else panic("an HMAC has at least 20 bytes")
   word & 0x7fff_ffff
 }
 

@@ -3,7 +3,6 @@ fn rfc_seed(hash: Hash) -> Seed {
   size = match hash {
     :sha1 => 20
     :sha256 => 32
-    :sha512 => 64
   }
 
   from_base32(codec.base32("1234567890".repeat(7)[..size]), hash)
@@ -18,14 +17,14 @@ fn rfc_codes(seconds: Size) -> Text {
   Hash.all.map(hash => rfc_seed(hash).code(seconds / 30, 8).utf8_lossy()).join(" ")
 }
 
-// RFC 6238, appendix B, for SHA-1, SHA-256 and SHA-512.
+// RFC 6238, appendix B, for SHA-1 and SHA-256.
 test rfc_codes {
-  59             => "94287082 46119246 90693936"
-  1_111_111_109  => "07081804 68084774 25091201"
-  1_111_111_111  => "14050471 67062674 99943326"
-  1_234_567_890  => "89005924 91819424 93441116"
-  2_000_000_000  => "69279037 90698825 38618901"
-  20_000_000_000 => "65353130 77737706 47863826"
+  59             => "94287082 46119246"
+  1_111_111_109  => "07081804 68084774"
+  1_111_111_111  => "14050471 67062674"
+  1_234_567_890  => "89005924 91819424"
+  2_000_000_000  => "69279037 90698825"
+  20_000_000_000 => "65353130 77737706"
 }
 
 test "a code is the number's last digits, with leading zeros" (number: u32, count: Digits) {

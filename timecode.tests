@@ -7,7 +7,7 @@ const seed_b = "JBSWY3DPEHPK3PXP"
 
 test "a code from RFC 6238 is accepted once" {
   Time.moment = Moment.from_seconds(1_111_111_109)
-  enrol("ann", seed_a, Format { digits: 8 })
+  enrol("ann", seed_a, Format { digits: 8, hash: :sha1 })
   expect verify("ann", "081804") fails :malformed
   expect verify("ann", "07081805") fails :wrong
   expect verify("ann", "07081804") succeeds
@@ -60,7 +60,7 @@ test "re-enrolling the same seed forgets the skew, but doesn't bring a used code
 test "the same seed starts afresh with another step length or hash" {
   enrol("ann", seed_a)
   verify("ann", app_code(seed_a, Time.now()))
-  format = each(Format { step_length: 60s }, Format { hash: :sha256 })
+  format = each(Format { step_length: 60s }, Format { hash: :sha1 })
   enrol("ann", seed_a, format)
   expect verify("ann", app_code(seed_a, Time.now(), format)) succeeds
 }

@@ -15,7 +15,7 @@ USED = "refused: the code, or a later one, has already been used"
 
 
 def current_code():
-    mac = hmac.digest(SEED, (int(time.time()) // 30).to_bytes(8, "big"), "sha1")
+    mac = hmac.digest(SEED, (int(time.time()) // 30).to_bytes(8, "big"), "sha256")
     offset = mac[-1] & 0x0F
     return "%06d" % ((int.from_bytes(mac[offset : offset + 4], "big") & 0x7FFFFFFF) % 10**6)
 
