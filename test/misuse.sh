@@ -1,0 +1,41 @@
+#!/bin/sh
+# Checks that a caller who holds an enrolment can't build a program that gets at its seed.
+set -e
+mkdir -p tmp/misuse
+trap 'rm -rf tmp/misuse' EXIT
+
+build() {
+  cat > tmp/misuse/main.stet <<END
+import bytes
+import json
+import timecode { Enrolment }
+
+port Elsewhere { send(user: Enrolment) }
+
+pub fn misuse(edit user: Enrolment) { $1 }
+
+fn main() {}
+END
+  stet build tmp/misuse/main.stet --dev -o tmp/misuse/main > tmp/misuse/log 2>&1
+}
+
+refused() {
+  if build "$2" || ! grep -q "error: $1:" tmp/misuse/log; then
+    echo "expected $1 from: $2"
+    cat tmp/misuse/log
+    exit 1
+  fi
+}
+
+build 'Console.print("{user.skew}")' || { cat tmp/misuse/log; exit 1; }
+
+refused private-field      '_ = user.seed'
+refused not-printable      'Console.print("{user}")'
+refused interpolation-type 'Log.line("{user}")'
+refused unmet-trait        '_ = json.encode(user)'
+refused unmet-trait        '_ = bytes.encode(user)'
+refused not-yours          'Elsewhere.send(user)'
+
+# Nor can they bring a used step back, or try codes without the store knowing.
+refused private-field      'user.last_step = none'
+refused not-public         'user.accept("123456", Clock.now(), 1)'
