@@ -81,8 +81,7 @@ fn context(user: Str) -> Text { "timecode seed for {user}" }
 // Like authenticator apps, this ignores case, spaces, padding and any bits after the last whole
 // byte. Many services make a seed from random letters, so those bits often aren't zero.
 fn decode(text: Str) -> Key fails InvalidSeed {
-  var letters = text.replace(" ", "")
-  while letters.ends_with("=") { _ = letters.pop() }
+  letters = text.trim_chars(ascii_set(" =")).replace(" ", "")
   whole_bytes = letters.size * 5 / 8
   filler = "A".repeat(letters.size.round_up(8) - letters.size)
   var bytes = codec.from_base32(letters + filler) else fail InvalidSeed.not_base32
