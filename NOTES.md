@@ -28,3 +28,16 @@
 4. My code has exactly the configured number of digits, and its leading zeros count.
 5. My seed is never printed, logged or returned.
 6. When I re-enrol with a new seed, the old seed stops working and nothing learned about it is kept.
+
+## Other rules
+- If a code matches two unused steps in the window, the later one is used up. If it also matches a
+  used step there, or the last used step, it's refused.
+- A submitted code is exactly its ASCII digits, so one with a space in it is `:malformed`.
+- A seed may be any size but empty. Its case, spaces, padding and leftover bits are ignored.
+- Digits, step length and hash are fixed at enrolment, since the app's are. The width is per call.
+- User names are compared exactly as the store compares them.
+- Steps count from the start of 1970, and there are none before it.
+- If the store fails or times out, the code isn't accepted, though it may have been used up.
+- A call gives up with `:contended` after 10 conflicts in a row.
+- Enrolling reads the earlier enrolment first. So if the store can't load one, as when its storage key
+  is lost, that row has to be deleted before the user can enrol again.

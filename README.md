@@ -1,3 +1,123 @@
 # timecode
 
-A Stet package that verifies an authenticator app's time-based codes.
+A Stet package that verifies an authenticator app's time-based codes (RFC 6238). It checks a code
+against the steps around the user's own clock, learns how far that clock has drifted, and never
+accepts a code twice. A seed is imported once, and no call gives it back.
+
+Add it with `stet add PATH/TO/THIS/FOLDER auth/timecode`. You provide two ports, a clock and a store:
+
+```stet
+import auth/timecode { Enrolment, Format, Revision, Store, Time }
+
+type SystemTime {}
+
+SystemTime is Time {
+  fn now(self) -> Moment { Clock.now() }
+}
+
+shared type MemoryStore { rows: Map<Text, (Enrolment, Revision)> = Map() }
+
+MemoryStore is Store {
+  fn load(self, user: Str) -> Store.load {
+    (enrolment, revision) = @rows.get(user) else return :missing
+    :found(copy enrolment, revision)
+  }
+
+  // Comparing the revision and saving have to be one step, or a code could be accepted twice.
+  fn save(edit self, user: Str, take enrolment: Enrolment, expected: Revision?) -> Store.save {
+    if @rows.get(user)?.1 != expected { return :conflict }
+    @rows[user] = (enrolment, (expected else 0) + 1)
+    :saved
+  }
+}
+
+fn sign_in(user: Str, code: Str) -> Text {
+  timecode.verify(user, code) catch timecode.Refusal(reason) { return "refused: {reason}" }
+  "welcome"
+}
+
+fn main() {
+  with Time = SystemTime {}, Store = MemoryStore {} {
+    // Give each user a new random seed, and tell their app the same format.
+    timecode.enrol("ann", "JBSWY3DPEHPK3PXP", Format { hash: :sha1 })
+    Console.print(sign_in("ann", "123456"))
+  }
+}
+```
+
+**Limit each user's wrong guesses yourself.** The package doesn't count them, and six digits can be
+guessed.
+
+| Call | What it does |
+|-|-|
+| `enrol(user, seed, format)` | Imports a base32 seed, in place of any that the user had. It stays sealed in memory. |
+| `verify(user, code, width)` | Returns if the code is accepted. Otherwise it fails with a `Refusal` (`:not_enrolled`, `:malformed`, `:wrong` or `:already_used`) or a `StoreError`. |
+| `enrol_encrypted(user, seed, key, format)` | Enrols a user for a store that outlives the program. |
+| `enrolment.to_bytes()`, `from_bytes(bytes, user, key)` | Let such a store write and read an enrolment. |
+
+| Setting | Default | Values |
+|-|-|-|
+| `format.digits` | 6 | 6, 7 or 8 |
+| `format.step_length` | `30s` | Any positive Duration |
+| `format.hash` | `:sha256` | `:sha256` or `:sha1`. **Many apps only use SHA-1,** whatever they're told. |
+| `width` | 1 | The steps allowed on each side of the user's skew. Each one costs an HMAC, and helps a guesser. |
+
+The skew starts at 0, and stays within 10 steps either way (`max_skew`).
+
+## Keeping enrolments on disk
+A sealed seed can't be written anywhere, so a store that uses files or a database needs
+`enrol_encrypted`, which encrypts the seed with one of your `keys.Key`s as it's imported. Whoever has
+both that key and the stored bytes can decrypt the seed. To use it, put `may use keys` below the
+package's entry in your package.stet. The rest of the package needs no grants.
+
+demo/main.stet is a command with such a store. With an app that has the same seed and uses SHA-256:
+
+    stet build demo/main.stet -o tmp/demo && cd tmp
+    export STORAGE_KEY=$(head -c 32 /dev/urandom | base64)
+    echo JBSWY3DPEHPK3PXP | ./demo enrol ann
+    ./demo verify ann 123456
+
+## Testing your own code
+`with timecode` gives a test a fake clock and store, and `app_code` plays the user's app.
+
+```stet
+test "a code only works once" with timecode {
+  timecode.enrol("ann", "JBSWY3DPEHPK3PXP")
+  code = timecode.app_code("JBSWY3DPEHPK3PXP", Time.now())
+  expect sign_in("ann", code) == "welcome"
+  Time.advance(10s)
+  expect sign_in("ann", code).starts_with("refused")
+}
+```
+
+A test can also set `Time.moment` and `Store.is_down`, and read `Store.enrolment("ann")?.skew`.
+
+## What's proved
+- `verify` succeeds exactly when the store has saved an acceptance of the code, and it only asks to
+  save one over the revision that it judged.
+- An accepted code is the seed's code for a step in the window around the learned skew, and that
+  step is later than the last accepted one. The code that was last accepted is refused, whatever the
+  clock says.
+- The rule that judges a code refuses a right one in the window only if it's also the code of a used
+  step. A refusal changes nothing.
+- Each success moves the skew one step toward where the code landed, unless it's already there or at
+  the bound.
+- A code has exactly the configured number of digits.
+- Enrolling starts with no skew and no used steps, except that the same seed, hash and step length
+  keep their used steps. Recognizing the same seed is only tested.
+
+The proofs take the store at its word. It has to return what was last saved, and compare and save in
+one step.
+
+The compiler refuses a caller's attempt to read, print, log or encode an enrolled seed.
+
+## What's only tested
+- That the codes' values, with their leading zeros, are those of RFC 4226 and RFC 6238, and that
+  seeds are read as apps read them.
+- That callers who race, or meet a failing store, get a code accepted at most once.
+- Encrypting seeds, and writing and reading enrolments.
+- That `verify` gets a right code through when the store works, and gives the right reason when it
+  refuses one.
+
+Codes are compared with the library's constant-time comparison, but no timing has been measured. The
+library calls its cryptography experimental, and no cryptographer has read this package's SHA-1.
