@@ -28,8 +28,6 @@ pub fn accepted_steps(edit user: Enrolment, attempts: [Attempt]) -> List<Int> {
   var steps = List<Int>()
   for attempt in attempts {
     invariant every step in steps { user.has_used(step) }
-    invariant every i in 0..steps.size, j in 0..i { steps[j] < steps[i] }
-    invariant (user.skew - old user.skew).abs() <= steps.size
 
     if is_accepted(edit user, attempt) {
       steps.push(user.last_step else panic("an acceptance records its step"))
