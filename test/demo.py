@@ -12,12 +12,35 @@ from pathlib import Path
 
 SEED = b"12345678901234567890"
 USED = "refused: the code, or a later one, has already been used"
+WRONG = "refused: the code is wrong or has expired"
+
+# Files with the first version's enrolments of SEED, under this test's storage key. Services have
+# such rows on disk, so never regenerate these. If the format changes, add rows beside them.
+FIRST_VERSION_ROWS = {
+    # The default format, with no sign-in yet.
+    "bo": (
+        "000000000000000185f428af4392b6b1cee9ece000061b80c3c90182214f14b95852425a746f664e4d784f4b"
+        "326f4638334753416134514f454a66425f6b6938536a5f5542682d6f41613736747467417867794e50646f34"
+        "624e655035596774704a51713032726e4c5a67686a4965304d436951c02ea9"
+    ),
+    # Eight digits, 60-second steps and SHA-1, with a skew of -4 and step 19,999,994 used.
+    "Zoë B": (
+        "000000000000000585f428af4392b6b1cee9ec1bfa2c310123081b0087930382214f14b958524254347a5841"
+        "6c716b346d7178386947347a7173317a6f4f3573756f66647a6b336b787077634c77745f5077705032363042"
+        "706f4d68787837344474357743584734335f5259654376345958554e39455351c07e57"
+    ),
+}
 
 
-def current_code():
-    mac = hmac.digest(SEED, (int(time.time()) // 30).to_bytes(8, "big"), "sha256")
+def code_for(step, digits=6, digest="sha256"):
+    mac = hmac.digest(SEED, step.to_bytes(8, "big"), digest)
     offset = mac[-1] & 0x0F
-    return "%06d" % ((int.from_bytes(mac[offset : offset + 4], "big") & 0x7FFFFFFF) % 10**6)
+    number = int.from_bytes(mac[offset : offset + 4], "big") & 0x7FFFFFFF
+    return str(number % 10**digits).zfill(digits)
+
+
+def current_step(seconds=30):
+    return int(time.time()) // seconds
 
 
 with tempfile.TemporaryDirectory() as folder:
@@ -36,7 +59,7 @@ with tempfile.TemporaryDirectory() as folder:
     stored = Path(folder, "enrolments/ann").read_bytes()
     assert SEED not in stored and seed_text.encode() not in stored
 
-    code = current_code()
+    code = code_for(current_step())
     status, output = run("verify", "ann", code, key="some other key, which is long enough")
     assert status == 1 and "for another user or storage key" in output, output
 
@@ -44,3 +67,15 @@ with tempfile.TemporaryDirectory() as folder:
     with ThreadPoolExecutor(8) as pool:
         outcomes = sorted(pool.map(lambda _: run("verify", "ann", code), range(8)))
     assert outcomes == [(0, "accepted")] + [(1, USED)] * 7, outcomes
+
+    # What an earlier version wrote still has its seed, format, skew and used step.
+    for user, row in FIRST_VERSION_ROWS.items():
+        Path(folder, "enrolments", user).write_bytes(bytes.fromhex(row))
+    for user, code, expected in [
+        ("bo", code_for(current_step()), (0, "accepted")),
+        ("Zoë B", code_for(19_999_994, 8, "sha1"), (1, USED)),
+        ("Zoë B", code_for(current_step(60), 8, "sha1"), (1, WRONG)),
+        ("Zoë B", code_for(current_step(60) - 4, 8, "sha1"), (0, "accepted")),
+    ]:
+        outcome = run("verify", user, code)
+        assert outcome == expected, (user, code, outcome)

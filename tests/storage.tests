@@ -61,3 +61,9 @@ test "nobody is enrolled if the key can't be used" {
   expect timecode.enrol_encrypted("ann", seed, Keys.random()) fails timecode.KeyUnavailable(_)
   expect Store.enrolment("ann") is none
 }
+
+// test/demo.py reads whole rows that the first version wrote, which takes real encryption.
+test "a seed is encrypted under the words that rows on disk depend on" {
+  timecode.enrol_encrypted("Zoë B", seed, Keys.random())
+  expect Keys.seal.calls[0].args.context == "timecode seed for Zoë B"
+}
