@@ -68,6 +68,9 @@ with tempfile.TemporaryDirectory() as folder:
         outcomes = sorted(pool.map(lambda _: run("verify", "ann", code), range(8)))
     assert outcomes == [(0, "accepted")] + [(1, USED)] * 7, outcomes
 
+    assert run("enrol", "ann", stdin=seed_text) == (0, "enrolled")
+    assert run("verify", "ann", code) == (1, USED)
+
     # What an earlier version wrote still has its seed, format, skew and used step.
     for user, row in FIRST_VERSION_ROWS.items():
         Path(folder, "enrolments", user).write_bytes(bytes.fromhex(row))

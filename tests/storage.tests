@@ -5,6 +5,7 @@ import timecode { Format, Store, Time, app_code }
 with timecode, Keys, keys.KeyChecks = FakeKeys.new()
 
 const seed = "GEZDGNBVGY3TQOJQGEZDGNBVGY3TQOJQ"
+const other_seed = "JBSWY3DPEHPK3PXP"
 
 fn stored_bytes() -> List<u8> {
   (Store.enrolment("ann") else panic("Ann is enrolled")).to_bytes()
@@ -30,6 +31,47 @@ test "the seed, its format, the skew and used steps all survive a restart" (form
   restart(key)
   expect Store.enrolment("ann")?.skew == 1
   expect timecode.verify("ann", code) fails :already_used
+}
+
+test "the same seed, enrolled again after a restart, doesn't bring a used code back" {
+  format = Format { hash: each(timecode.Hash.all) }
+  key = Keys.random()
+  timecode.enrol_encrypted("ann", seed, key, format)
+  code = app_code(seed, Time.now() - 30s, format)
+  timecode.verify("ann", code)
+  restart(key)
+
+  // Enrolling again is how a service moves a user to a new storage key.
+  is_key_replaced = each(false, true)
+  next_key = if is_key_replaced { Keys.random() } else { key }
+  timecode.enrol_encrypted("ann", seed, next_key, format)
+  expect timecode.verify("ann", code) fails :already_used
+  restart(next_key)
+  expect Store.enrolment("ann")?.skew == 0
+  expect timecode.verify("ann", code) fails :already_used
+  expect timecode.verify("ann", app_code(seed, Time.now(), format)) succeeds
+}
+
+test "a used code stays used when its seed goes from memory to disk" {
+  timecode.enrol("ann", seed)
+  code = app_code(seed, Time.now())
+  timecode.verify("ann", code)
+  key = Keys.random()
+  timecode.enrol_encrypted("ann", seed, key)
+  restart(key)
+  expect timecode.verify("ann", code) fails :already_used
+}
+
+test "a new seed, enrolled after a restart, starts afresh and replaces the old one on disk" {
+  key = Keys.random()
+  timecode.enrol_encrypted("ann", seed, key)
+  timecode.verify("ann", app_code(seed, Time.now() + 30s))
+  restart(key)
+  timecode.enrol_encrypted("ann", other_seed, key)
+  restart(key)
+  expect Store.enrolment("ann")?.skew == 0
+  expect timecode.verify("ann", app_code(seed, Time.now() + 60s), width: 2) fails :wrong
+  expect timecode.verify("ann", app_code(other_seed, Time.now() - 30s)) succeeds
 }
 
 test "the bytes don't contain the seed" {
@@ -60,6 +102,13 @@ test "nobody is enrolled if the key can't be used" {
   Keys.seal.answer_next(each(:refused, :timed_out))
   expect timecode.enrol_encrypted("ann", seed, Keys.random()) fails timecode.KeyUnavailable(_)
   expect Store.enrolment("ann") is none
+}
+
+test "a key that doesn't answer isn't taken for a damaged row" {
+  key = Keys.random()
+  timecode.enrol_encrypted("ann", seed, key)
+  keys.KeyChecks.unseal.answer_next(each(:refused, :timed_out))
+  expect timecode.from_bytes(stored_bytes(), "ann", key) fails timecode.KeyUnavailable(_)
 }
 
 // test/demo.py reads whole rows that the first version wrote, which takes real encryption.
