@@ -102,7 +102,7 @@ internal spec fn Enrolment.is_for(self, seed: Seed, format: Format) -> Bool {
 }
 
 internal spec fn Enrolment.has_same_codes(self, other: Enrolment) -> Bool {
-  @seed.is_same_as(other.seed) and @step_length == other.step_length
+  @seed.has_same_key(other.seed) and @step_length == other.step_length
 }
 
 // Says that `next` is what `was` may become when it accepts this code.

@@ -90,7 +90,13 @@ fn decode(text: Str) -> Key fails InvalidSeed {
 }
 
 internal fn Seed.is_same_as(self, other: Seed) -> Bool {
+  claim result == @has_same_key(other)
+
   @hash == other.hash and sha256.constant_time_eq(reveal @key.value, reveal other.key.value)
+}
+
+internal spec fn Seed.has_same_key(self, other: Seed) -> Bool {
+  @hash == other.hash and @key.value == other.key.value
 }
 
 internal fn Seed.code(self, step: Step, digits: Digits) -> List<u8> {

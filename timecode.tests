@@ -1,3 +1,4 @@
+import codec
 import tasks
 
 with timecode
@@ -55,6 +56,17 @@ test "re-enrolling the same seed forgets the skew, but doesn't bring a used code
   expect Store.enrolment("ann")?.skew == 0
   expect verify("ann", app_code(seed_a, Time.now() - 30s, format)) fails :already_used
   expect verify("ann", app_code(seed_a, Time.now(), format)) succeeds
+}
+
+test "a seed that differs in any one byte, or in its size, starts afresh" {
+  first = List.filled(each(20, 64, 80), u8(7))
+  var second = copy first
+  at = each(0..=first.size)
+  if at < first.size { second[at] = 8 } else { second.push(7) }
+  enrol("ann", codec.base32(first))
+  verify("ann", app_code(codec.base32(first), Time.now()))
+  enrol("ann", codec.base32(second))
+  expect verify("ann", app_code(codec.base32(second), Time.now())) succeeds
 }
 
 test "the same seed starts afresh with another step length or hash" {
