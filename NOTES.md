@@ -7,8 +7,10 @@
   copy. Whoever holds both that key and the store's contents can decrypt those seeds.
 - **What if a user re-enrols with the seed that they already have?** "Starts afresh" would let a
   used code in again, against "never accepted twice". We chose the safer one: the skew is forgotten,
-  but used steps stay used. Only the current seed is compared, so going back to an earlier seed
-  after a different one does start afresh. Services should make a new seed for each enrolment.
+  but used steps stay used. Only the current enrolment is compared, and another hash or step length
+  counts as another seed. So going back to an earlier seed after a different one does start afresh,
+  and lets its used codes in again until they expire. Services should make a new seed for each
+  enrolment.
 - **Which hash?** The spec asks for the library's HMAC, which is SHA-256, so that's the default. But
   many authenticator apps only use SHA-1, whatever they're told, so an enrolment can ask for that
   instead. It comes from sha1.stet, and not from the library.
@@ -34,6 +36,8 @@
   used step there, or the last used step, it's refused.
 - A submitted code is exactly its ASCII digits, so one with a space in it is `:malformed`.
 - A seed may be any size but empty. Its case, spaces, padding and leftover bits are ignored.
+- Two seeds count as the same if HMAC takes them for the same key, as it does when one just has
+  extra zero bytes at its end, or one is over 64 bytes and the other is its digest.
 - Digits, step length and hash are fixed at enrolment, since the app's are. The width is per call.
 - User names are compared exactly as the store compares them.
 - Steps count from the start of 1970, and there are none before it.

@@ -47,6 +47,8 @@ KeyUnavailable is Shown {
 
 type Key = List<u8> where it.size > 0
 
+const block_size = 64
+
 pub fn from_base32(text: Str, hash: Hash) -> Seed fails InvalidSeed {
   Seed { key: Frozen.of(Hidden(decode(text))), hash }
 }
@@ -89,15 +91,45 @@ fn decode(text: Str) -> Key fails InvalidSeed {
   Key.of(bytes) else fail InvalidSeed.empty
 }
 
+// Two different seeds can be one key to HMAC, and then they have all the same codes.
 internal fn Seed.is_same_as(self, other: Seed) -> Bool {
   claim result == @has_same_key(other)
 
-  @hash == other.hash and sha256.constant_time_eq(reveal @key.value, reveal other.key.value)
+  @hash == other.hash and sha256.constant_time_eq(@key_block(), other.key_block())
+}
+
+// The key as HMAC uses it, which fills one block of either hash.
+fn Seed.key_block(self) -> List<u8> {
+  key = reveal @key.value
+  var block = if key.size <= block_size {
+    copy key
+  } else {
+    match @hash {
+      :sha1 => concat([sha1.digest(key)])
+      :sha256 => concat([sha256.sha256(key)])
+    }
+  }
+
+  block.grow_to(block_size, 0)
+  block
 }
 
 internal spec fn Seed.has_same_key(self, other: Seed) -> Bool {
-  @hash == other.hash and @key.value == other.key.value
+  @hash == other.hash and every i in 0..64 { @key_byte(i) == other.key_byte(i) }
 }
+
+// RFC 2104 hashes a key of more than 64 bytes, and then pads any key with zeros.
+spec fn Seed.key_byte(self, i: Int) -> u8 {
+  key = @revealed()
+  if key.size <= 64 { return key.get(i) else 0 }
+  match @hash {
+    :sha1 => sha1.digest(key).get(i) else 0
+    :sha256 => sha256.sha256(key).get(i) else 0
+  }
+}
+
+// This is for claims, which can't say `reveal`. It has to stay private.
+fn Seed.revealed(self) -> [u8] { reveal @key.value }
 
 internal fn Seed.code(self, step: Step, digits: Digits) -> List<u8> {
   claim never panics

@@ -10,7 +10,7 @@ pub fn hmac(key: [u8], message: [u8]) -> [u8; 20] {
   digest(concat([padded_key.map(byte => byte ^ 0x5c), inner]))
 }
 
-fn digest(message: [u8]) -> [u8; 20] {
+internal fn digest(message: [u8]) -> [u8; 20] {
   var padded = copy message
   padded.push(0x80)
   padded.grow_to((padded.size + 8).round_up(block_size) - 8, 0)

@@ -1,5 +1,7 @@
 import codec
+import sha256
 import tasks
+import ./sha1
 
 with timecode
 
@@ -56,6 +58,27 @@ test "re-enrolling the same seed forgets the skew, but doesn't bring a used code
   expect Store.enrolment("ann")?.skew == 0
   expect verify("ann", app_code(seed_a, Time.now() - 30s, format)) fails :already_used
   expect verify("ann", app_code(seed_a, Time.now(), format)) succeeds
+}
+
+fn expect_used_code_stays_used(first: [u8], second: [u8], hash: Hash) {
+  format = Format { hash }
+  code = app_code(codec.base32(first), Time.now(), format)
+  expect app_code(codec.base32(second), Time.now(), format) == code
+  enrol("ann", codec.base32(first), format)
+  verify("ann", code)
+  enrol("ann", codec.base32(second), format)
+  expect verify("ann", code) fails :already_used
+}
+
+test "adding zeros to a seed doesn't bring a used code back" {
+  seed = List.filled(20, u8(7))
+  expect_used_code_stays_used(seed, concat([seed, List.filled(each(1, 44), u8(0))]), each(Hash.all))
+}
+
+test "replacing a long seed by its digest doesn't bring a used code back" {
+  seed = List.filled(65, u8(7))
+  expect_used_code_stays_used(seed, sha1.digest(seed), :sha1)
+  expect_used_code_stays_used(seed, sha256.sha256(seed), :sha256)
 }
 
 test "a seed that differs in any one byte, or in its size, starts afresh" {
