@@ -2,7 +2,6 @@
 
 part stored
 
-import sha256
 import ./seeds { Digits, Hash, Seed, Step }
 
 // The most steps by which a window can be moved from the current step, in either direction.
@@ -64,6 +63,9 @@ internal fn Enrolment.accept(edit self, code: Str, now: Moment, width: Size) fai
     }
   }
 
+  // So a right code is only ever compared in constant time.
+  claim never uses Seed.code except [Enrolment.matches]
+
   if code.size != @digits or not code.bytes.all(byte => byte.is_digit()) { fail :malformed }
 
   // Two steps can have the same code by chance, so a match with a used step always refuses it, even
@@ -94,7 +96,9 @@ internal fn Enrolment.accept(edit self, code: Str, now: Moment, width: Size) fai
 }
 
 fn Enrolment.matches(self, step: Step, code: Str) -> Bool {
-  sha256.constant_time_eq(@seed.code(step, @digits), code)
+  claim seeds.secrets_are_equal called
+
+  seeds.secrets_are_equal(@seed.code(step, @digits), code)
 }
 
 internal spec fn Enrolment.is_for(self, seed: Seed, format: Format) -> Bool {

@@ -94,8 +94,15 @@ fn decode(text: Str) -> Key fails InvalidSeed {
 // Two different seeds can be one key to HMAC, and then they have all the same codes.
 internal fn Seed.is_same_as(self, other: Seed) -> Bool {
   claim result == @has_same_key(other)
+  claim if @hash == other.hash { secrets_are_equal called }
 
-  @hash == other.hash and sha256.constant_time_eq(@key_block(), other.key_block())
+  @hash == other.hash and secrets_are_equal(@key_block(), other.key_block())
+}
+
+// `==` gives the same answers, but its timing would tell a guesser how many bytes were right. It
+// doesn't compile in here, and claims can require a call of this, though not of the library's.
+internal fn secrets_are_equal(a: constant_time [u8], b: constant_time [u8]) -> constant_time Bool {
+  sha256.constant_time_eq(a, b)
 }
 
 // The key as HMAC uses it, which fills one block of either hash.
