@@ -143,12 +143,37 @@ internal fn Seed.code(self, step: Step, digits: Digits) -> List<u8> {
   claim terminates
   claim result.size == digits
   claim result.all(byte => '0' <= byte <= '9')
+  claim ends_number(result, truncated(@hmac(big_endian_bytes(step, 8))))
 
   last_digits(@number(step), digits)
 }
 
+spec fn Seed.hmac(self, message: [u8]) -> [u8] {
+  match @hash {
+    :sha1 => sha1.hmac(@revealed(), message)
+    :sha256 => sha256.hmac(@revealed(), message).to_send()
+  }
+}
+
+// RFC 4226, section 5.3.
+spec fn truncated(mac: [u8]) -> Int {
+  require mac.size >= 20
+
+  at = Int(mac[mac.size - 1]) % 16
+  big_endian(mac[at..at + 4]) % (1 << 31)
+}
+
+// Says that these are the number's last decimal digits, with zeros in front where it has too few.
+spec fn ends_number(digits: [u8], number: Int) -> Bool {
+  every i, digit in digits {
+    digit - '0' == number / Int(10).power(digits.size - 1 - i) % 10
+  }
+}
+
 // RFC 4226's "dynamic truncation", in which the HMAC's last byte picks 31 of its bits.
 fn Seed.number(self, step: Step) -> u32 {
+  claim result == truncated(@hmac(big_endian_bytes(step, 8)))
+
   counter = u64(step).be_bytes()
   key = reveal @key.value
   mac: List<u8> = match @hash {
@@ -164,9 +189,15 @@ fn Seed.number(self, step: Step) -> u32 {
 fn last_digits(number: u32, count: Digits) -> List<u8> {
   claim result.size == count
   claim result.all(byte => '0' <= byte <= '9')
+  claim ends_number(result, number)
 
   var digits = List.filled(count, u8('0')), rest = number
   for i in reverse 0..count {
+    invariant rest == number / Int(10).power(count - i)
+    invariant every done in i..count {
+      digits[done] - '0' == number / Int(10).power(count - 1 - done) % 10
+    }
+
     digits[i] = '0' + u8(rest % 10)
     rest /= 10
   }
