@@ -52,6 +52,8 @@ internal fn Enrolment.take_over_from(edit self, earlier: Enrolment) {
 internal fn Enrolment.accept(edit self, code: Str, now: Moment, width: Size) fails Refusal {
   spec was = old self
 
+  claim never panics
+  claim terminates
   claim if succeeds { is_acceptance(was, self, code, now, width) } else { identical(self, was) }
 
   // A right code is only refused as a replay. Seed.code always returns, as its own claims say.
@@ -62,6 +64,8 @@ internal fn Enrolment.accept(edit self, code: Str, now: Moment, width: Size) fai
       }
     }
   }
+
+  claim if fails reason { was.may_refuse(reason, code, now, width) }
 
   // So a right code is only ever compared in constant time.
   claim never uses Seed.code except [Enrolment.matches]
@@ -133,6 +137,36 @@ pub spec fn is_acceptance(
     and not was.is_replay(code, now, width)
     and next.skew == learned
     and identical(next, Enrolment { ..was, skew: next.skew, last_step: step })
+}
+
+// Says that the code is right for a step in the window, and isn't a used step's too. Seed.code
+// returns unless memory runs out.
+internal spec fn Enrolment.must_accept(self, code: Str, now: Moment, width: Size) -> Bool {
+  is_right = any step: Step {
+    @is_in_window(step, now, width)
+      and @seed.code(step, @digits) returns _
+      and @has_code(step, code)
+  }
+
+  is_right and not @is_replay(code, now, width)
+}
+
+// Says that this is a true reason to refuse the code.
+internal spec fn Enrolment.may_refuse(
+  self,
+  reason: Refusal,
+  code: Str,
+  now: Moment,
+  width: Size,
+) -> Bool {
+  is_well_formed = code.size == @digits and every byte in code.bytes { '0' <= byte <= '9' }
+  is_right = any step: Step { @is_in_window(step, now, width) and @has_code(step, code) }
+  match reason {
+    :not_enrolled => false
+    :malformed => not is_well_formed
+    :wrong => is_well_formed and not is_right and not @is_replay(code, now, width)
+    :already_used => @is_replay(code, now, width)
+  }
 }
 
 spec fn Enrolment.step_at(self, now: Moment) -> Int {

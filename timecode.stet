@@ -93,6 +93,7 @@ fn install(user: Str, seed: seeds.Seed, format: Format) fails StoreError {
 
   claim before Store.save(_, next, _) { next.is_for(seed, format) }
   claim succeeds == Store.save returned :saved
+  claim if fails problem { is_store_at_fault(problem) }
 
   fresh = enrolments.start(copy seed, format)
   for _ in 0..max_attempts {
@@ -119,6 +120,24 @@ pub fn verify(user: Str, code: Str, width: Size = 1) fails Refusal | StoreError 
 
   claim succeeds == Store.save returned :saved
 
+  // Only the store can keep out a right code that's unused.
+  claim if last Time.now returned now and last Store.load(user) returned :found(was, _) {
+    if was.must_accept(code, now, width) { succeeds or fails StoreError }
+  }
+
+  // Every failure has a true reason.
+  claim if fails Refusal(reason) {
+    if reason is :not_enrolled {
+      last Store.load(user) returned :missing
+    } else {
+      last Time.now returned now
+        and last Store.load(user) returned :found(was, _)
+        and was.may_refuse(reason, code, now, width)
+    }
+  }
+
+  claim if fails StoreError(problem) { is_store_at_fault(problem) }
+
   now = Time.now()
   for _ in 0..max_attempts {
     var (enrolment, revision) = load(user) else fail Refusal.not_enrolled
@@ -127,6 +146,21 @@ pub fn verify(user: Str, code: Str, width: Size = 1) fails Refusal | StoreError 
   }
 
   fail StoreError.contended
+}
+
+spec fn is_store_at_fault(problem: StoreError) -> Bool {
+  match problem {
+    :unavailable => {
+      any Store.load(_) returned answer { answer is not :found(_, _) and answer is not :missing }
+        or any Store.save(_, _, _) returned answer {
+          answer is not :saved and answer is not :conflict
+        }
+    }
+    :contended => {
+      Store.save.calls.size == 10
+        and every Store.save(_, _, _) returned answer { answer is :conflict }
+    }
+  }
 }
 
 fn load(user: Str) -> (Enrolment, Revision)? fails StoreError {
