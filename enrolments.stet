@@ -113,6 +113,10 @@ internal spec fn Enrolment.has_same_codes(self, other: Enrolment) -> Bool {
   @seed.has_same_key(other.seed) and @step_length == other.step_length
 }
 
+internal spec fn Enrolment.has_same_format(self, other: Enrolment) -> Bool {
+  @digits == other.digits and @step_length == other.step_length and @seed.has_same_hash(other.seed)
+}
+
 // Says that `next` is what `was` may become when it accepts this code.
 pub spec fn is_acceptance(
   was: Enrolment,

@@ -1,5 +1,6 @@
 // The harms that must never happen, stated over several sign-ins. It's only here for its proofs.
 
+import keys
 import ./enrolments { Enrolment }
 
 pub data Attempt { code: Text, now: Moment, width: Size }
@@ -35,4 +36,15 @@ pub fn accepted_steps(edit user: Enrolment, attempts: [Attempt]) -> List<Int> {
   }
 
   steps
+}
+
+// A restart can't bring a used step back, or change the skew or the format.
+pub fn after_restart(was: Enrolment, user: Str, storage_key: keys.Key) -> Enrolment {
+  claim if succeeds {
+    result.last_step == was.last_step and result.skew == was.skew and result.has_same_format(was)
+  }
+
+  claim never (fails enrolments.StorageError.damaged)
+
+  enrolments.from_bytes(was.to_bytes(), user, storage_key)
 }
