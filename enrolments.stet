@@ -113,8 +113,8 @@ internal spec fn Enrolment.has_same_codes(self, other: Enrolment) -> Bool {
   @seed.has_same_key(other.seed) and @step_length == other.step_length
 }
 
-internal spec fn Enrolment.has_same_format(self, other: Enrolment) -> Bool {
-  @digits == other.digits and @step_length == other.step_length and @seed.has_same_hash(other.seed)
+internal spec fn Enrolment.format(self) -> Format {
+  Format { digits: @digits, step_length: @step_length, hash: @seed.hash_used() }
 }
 
 // Says that `next` is what `was` may become when it accepts this code.

@@ -41,7 +41,9 @@ pub fn accepted_steps(edit user: Enrolment, attempts: [Attempt]) -> List<Int> {
 // A restart can't bring a used step back, or change the skew or the format.
 pub fn after_restart(was: Enrolment, user: Str, storage_key: keys.Key) -> Enrolment {
   claim if succeeds {
-    result.last_step == was.last_step and result.skew == was.skew and result.has_same_format(was)
+    result.last_step == was.last_step
+      and result.skew == was.skew
+      and result.format() == was.format()
   }
 
   claim never (fails enrolments.StorageError.damaged)

@@ -121,7 +121,7 @@ fn Seed.key_block(self) -> List<u8> {
   block
 }
 
-internal spec fn Seed.has_same_hash(self, other: Seed) -> Bool { @hash == other.hash }
+internal spec fn Seed.hash_used(self) -> Hash { @hash }
 
 internal spec fn Seed.has_same_key(self, other: Seed) -> Bool {
   @hash == other.hash and every i in 0..64 { @key_byte(i) == other.key_byte(i) }

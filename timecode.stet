@@ -61,6 +61,9 @@ const max_attempts = 10
 // database.
 pub fn enrol(user: Str, seed: Str, format: Format = Format {}) fails InvalidSeed | StoreError
     uses Store {
+  claim before Store.save(saved_user, next, _) { saved_user == user and next.format() == format }
+  claim succeeds == Store.save returned :saved
+
   install(user, seeds.from_base32(seed, format.hash), format)
 }
 
@@ -68,6 +71,9 @@ pub fn enrol(user: Str, seed: Str, format: Format = Format {}) fails InvalidSeed
 // `storage_key`. Whoever has both that key and those bytes can decrypt the seed.
 pub fn enrol_encrypted(user: Str, seed: Str, storage_key: keys.Key, format: Format = Format {})
     fails InvalidSeed | KeyUnavailable | StoreError uses Store, keys {
+  claim before Store.save(saved_user, next, _) { saved_user == user and next.format() == format }
+  claim succeeds == Store.save returned :saved
+
   install(user, seeds.storable_from_base32(seed, format.hash, user, storage_key), format)
 }
 

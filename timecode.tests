@@ -41,6 +41,15 @@ test "each user has their own seed, skew and used steps" {
   expect Store.enrolment("ann")?.skew == 1 and Store.enrolment("bo")?.skew == -1
 }
 
+test "user names go to the store as they're given" {
+  other = each("Ann", "ann ")
+  enrol("ann", seed_a)
+  enrol(other, seed_b)
+  expect verify("ann", app_code(seed_b, Time.now())) fails :wrong
+  expect verify("ann", app_code(seed_a, Time.now())) succeeds
+  expect verify(other, app_code(seed_b, Time.now())) succeeds
+}
+
 test "a user who re-enrols starts afresh" {
   enrol("ann", seed_a)
   verify("ann", app_code(seed_a, Time.now() + 30s))
