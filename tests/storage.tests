@@ -33,6 +33,15 @@ test "the seed, its format, the skew and used steps all survive a restart" (form
   expect timecode.verify("ann", code) fails :already_used
 }
 
+test "a seed of any size survives a restart" {
+  text = codec.base32(List.filled_by(each(1, 10, 20, 32, 64, 65, 200), i => u8(i + 1)))
+  format = Format { hash: each(timecode.Hash.all) }
+  key = Keys.random()
+  timecode.enrol_encrypted("ann", text, key, format)
+  restart(key)
+  expect timecode.verify("ann", app_code(text, Time.now(), format)) succeeds
+}
+
 test "the same seed, enrolled again after a restart, doesn't bring a used code back" {
   format = Format { hash: each(timecode.Hash.all) }
   key = Keys.random()
@@ -80,6 +89,14 @@ test "the bytes don't contain the seed" {
   for form in [raw[..], seed, codec.hex(raw), codec.base64_url(raw)] {
     expect not stored_bytes().contains(form[..10])
   }
+}
+
+test "the bytes depend on the seed only through its ciphertext" {
+  for _ in 0..2 { Keys.seal.answer_next(:ok("one ciphertext")) }
+  timecode.enrol_encrypted("ann", seed, Keys.random())
+  first = stored_bytes()
+  timecode.enrol_encrypted("ann", other_seed, Keys.random())
+  expect stored_bytes() == first
 }
 
 test "a seed that was enrolled without a key can't be turned into bytes" {
