@@ -39,3 +39,9 @@ refused not-yours          'Elsewhere.send(user)'
 # Nor can they bring a used step back, or try codes without the store knowing.
 refused private-field      'user.last_step = none'
 refused not-public         'user.accept("123456", Clock.now(), 1)'
+
+# Nor move the window, change what a step means, or take on another enrolment's used steps.
+refused private-field      'user.skew = 0'
+refused private-field      'user.digits = 6'
+refused private-field      'user.step_length = 1s'
+refused not-public         'user.take_over_from(copy user)'
