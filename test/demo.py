@@ -2,12 +2,13 @@
 """Runs the built demo with real files, keys and time, against codes that Python works out."""
 
 import base64
+import fcntl
 import hmac
 import os
 import subprocess
 import tempfile
 import time
-from concurrent.futures import ThreadPoolExecutor
+from concurrent.futures import ThreadPoolExecutor, wait
 from pathlib import Path
 
 SEED = b"12345678901234567890"
@@ -63,9 +64,16 @@ with tempfile.TemporaryDirectory() as folder:
     status, output = run("verify", "ann", code, key="some other key, which is long enough")
     assert status == 1 and "for another user or storage key" in output, output
 
-    # Each process starts with nothing in memory, so only the store can stop the repeats.
+    # Each process starts with nothing in memory, so only the store can stop the repeats. Left alone
+    # they seldom overlap, so the store's lock is held here while they all load the same revision.
     with ThreadPoolExecutor(8) as pool:
-        outcomes = sorted(pool.map(lambda _: run("verify", "ann", code), range(8)))
+        lock = os.open(f"{folder}/enrolments", os.O_RDONLY)
+        fcntl.flock(lock, fcntl.LOCK_EX)
+        racers = [pool.submit(run, "verify", "ann", code) for _ in range(8)]
+        finished_early, _ = wait(racers, timeout=1)
+        os.close(lock)
+    outcomes = sorted(racer.result() for racer in racers)
+    assert not finished_early, "a process saved without the lock"
     assert outcomes == [(0, "accepted")] + [(1, USED)] * 7, outcomes
 
     assert run("enrol", "ann", stdin=seed_text) == (0, "enrolled")
