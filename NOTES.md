@@ -30,6 +30,8 @@
 4. My code has exactly the configured number of digits, and its leading zeros count.
 5. My seed is never printed, logged or returned.
 6. When I re-enrol with a new seed, the old seed stops working and nothing learned about it is kept.
+7. An enrolment that an earlier version wrote to disk still works.
+8. How long it takes to compare my code, or my seed, doesn't show how much of a guess was right.
 
 ## Other rules
 - If a code matches two unused steps in the window, the later one is used up. If it also matches a

@@ -93,31 +93,41 @@ test "a code only works once" with timecode {
 A test can also set `Time.moment` and `Store.is_down`, and read `Store.enrolment("ann")?.skew`.
 
 ## What's proved
-- `verify` succeeds exactly when the store has saved an acceptance of the code, and it only asks to
-  save one over the revision that it judged.
+- `verify` succeeds exactly when the store says that it has saved an acceptance of the code, and it
+  only asks to save one over the revision that it judged. So a refusal changes nothing.
 - An accepted code is the seed's code for a step in the window around the learned skew, and that
   step is later than the last accepted one. The code that was last accepted is refused, whatever the
   clock says.
-- The rule that judges a code refuses a right one in the window only if it's also the code of a used
-  step. A refusal changes nothing.
+- A right code in the window gets in, unless it's also the code of a used step or the store is at
+  fault. `:unavailable` means that the store failed or didn't answer properly, and `:contended` that
+  it reported 10 conflicts in a row. Each `Refusal` gives a true reason.
 - Each success moves the skew one step toward where the code landed, unless it's already there or at
-  the bound.
-- A code has exactly the configured number of digits.
-- Enrolling starts with no skew and no used steps, except that the same seed, hash and step length
-  keep their used steps. Recognizing the same seed is only tested.
+  `max_skew`.
+- A code has exactly the configured number of digits. They're the last digits, with leading zeros,
+  of the number that RFC 4226 takes from the HMAC of the step. Our HMAC-SHA-1 is only tested.
+- Enrolling saves only for the given user, in the given format. It starts with no skew and no used
+  steps, except that the same seed, hash and step length keep their used steps. Seeds are the same
+  exactly when they're the same key to HMAC. Reading a seed from its base32 is only tested.
+- If `from_bytes` reads what `to_bytes` wrote, the last used step, the skew and the format are as
+  they were. That the seed is too is only tested.
+- Checking a code, or whether a seed is the same, always calls one comparison, which the compiler
+  doesn't let branch on the bytes. That's about the source, and only that comparison. No timing has
+  been measured.
 
-The proofs take the store at its word. It has to return what was last saved, and compare and save in
-one step.
+The proofs are about one call at a time, and take the store at its word. It has to return what was
+last saved, never reuse a user's revision, and compare and save in one step. They also assume the
+library's claims, and that memory doesn't run out.
 
-The compiler refuses a caller's attempt to read, print, log or encode an enrolled seed.
+The compiler refuses a caller's attempt to read, print, log or encode an enrolled seed, or to change
+an enrolment's fields.
 
 ## What's only tested
-- That the codes' values, with their leading zeros, are those of RFC 4226 and RFC 6238, and that
-  seeds are read as apps read them.
+- That the codes are those of the examples in RFC 4226 and RFC 6238, that sha1.stet is HMAC-SHA-1,
+  and that seeds are read as apps read them.
 - That callers who race, or meet a failing store, get a code accepted at most once.
-- Encrypting seeds, and writing and reading enrolments.
-- That `verify` gets a right code through when the store works, and gives the right reason when it
-  refuses one.
+- That a seed is stored only as ciphertext, comes back whole, and can't be read for another user or
+  with another key. So a used code stays used if its seed is enrolled again after a restart.
+- That enrolments which the first version wrote can still be read.
+- The demo's store, and the fakes.
 
-Codes are compared with the library's constant-time comparison, but no timing has been measured. The
-library calls its cryptography experimental, and no cryptographer has read this package's SHA-1.
+The library calls its cryptography experimental, and no cryptographer has read this package's SHA-1.
