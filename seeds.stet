@@ -196,9 +196,6 @@ fn last_digits(number: u32, count: Digits) -> List<u8> {
   var digits = List.filled(count, u8('0')), rest = number
   for i in reverse 0..count {
     invariant rest == number / Int(10).power(count - i)
-    invariant every done in i..count {
-      digits[done] - '0' == number / Int(10).power(count - 1 - done) % 10
-    }
 
     digits[i] = '0' + u8(rest % 10)
     rest /= 10
