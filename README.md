@@ -107,12 +107,13 @@ A test can also set `Time.moment` and `Store.is_down`, and read `Store.enrolment
   of the number that RFC 4226 takes from the HMAC of the step. Our HMAC-SHA-1 is only tested.
 - Enrolling saves only for the given user, in the given format. It starts with no skew and no used
   steps, except that the same seed, hash and step length keep their used steps. Seeds are the same
-  exactly when they're the same key to HMAC. Reading a seed from its base32 is only tested.
+  exactly when they're the same key to HMAC. Getting the seed from the caller's base32 as far as that
+  comparison is only tested.
 - If `from_bytes` reads what `to_bytes` wrote, the last used step, the skew and the format are as
   they were. That the seed is too is only tested.
-- Checking a code, or whether a seed is the same, always calls one comparison, which the compiler
-  doesn't let branch on the bytes. That's about the source, and only that comparison. No timing has
-  been measured.
+- Comparing a code with a right one, or a seed with another, calls a function that the compiler
+  doesn't let branch on their bytes. That's about the source, and only that comparison. No timing
+  has been measured.
 
 The proofs are about one call at a time, and take the store at its word. It has to return what was
 last saved, never reuse a user's revision, and compare and save in one step. They also assume the
