@@ -109,6 +109,22 @@ test "the same seed starts afresh with another step length or hash" {
   expect verify("ann", app_code(seed_a, Time.now(), format)) succeeds
 }
 
+test "going back to an earlier seed, hash or step length doesn't bring a used code back" {
+  enrol("ann", seed_a)
+  code = app_code(seed_a, Time.now())
+  verify("ann", code)
+  (seed, format) = each(
+    (seed_b, Format {}),
+    (seed_a, Format { hash: :sha1 }),
+    (seed_a, Format { step_length: 60s }),
+  )
+
+  enrol("ann", seed, format)
+  enrol("ann", seed_a)
+  expect verify("ann", code) fails :already_used
+  expect verify("ann", app_code(seed_a, Time.now() + 30s)) succeeds
+}
+
 test "a bad seed leaves the enrolment as it was" {
   enrol("ann", seed_a)
   expect enrol("ann", "not a seed!") fails :not_base32
