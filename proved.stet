@@ -1,9 +1,11 @@
 // The harms that must never happen, stated over several sign-ins. It's only here for its proofs.
 
 import keys
-import ./enrolments { Enrolment }
+import ./enrolments { Enrolment, Format }
+import ./seeds { Seed, Step }
 
 pub data Attempt { code: Text, now: Moment, width: Size }
+pub type Event = attempt(Attempt) | enrolment(Seed, Format)
 
 fn is_accepted(edit user: Enrolment, attempt: Attempt) -> Bool {
   user.accept(attempt.code, attempt.now, attempt.width) catch _ { return false }
@@ -36,6 +38,26 @@ pub fn accepted_steps(edit user: Enrolment, attempts: [Attempt]) -> List<Int> {
   }
 
   steps
+}
+
+// Whatever a user is enrolled with in between, a used step is still used whenever they have the
+// same codes again.
+pub fn after_events(was: Enrolment, events: [Event], step: Step) -> Enrolment {
+  claim if was.has_used(step) and result.has_same_codes(was) { result.has_used(step) }
+
+  var user = copy was
+  for event in events {
+    match event {
+      :attempt(attempt) => _ = is_accepted(edit user, attempt)
+      :enrolment(seed, format) => {
+        var next = enrolments.start(copy seed, format)
+        next.take_over_from(user)
+        user = next
+      }
+    }
+  }
+
+  user
 }
 
 // A restart can't bring a used step back, or change the skew or the format.

@@ -83,6 +83,54 @@ test "a new seed, enrolled after a restart, starts afresh and replaces the old o
   expect timecode.verify("ann", app_code(other_seed, Time.now() - 30s)) succeeds
 }
 
+type Offset = Int where -1 <= it <= 1
+data Setup { is_other_seed: Bool, is_slow: Bool, hash: timecode.Hash }
+type Event = enrol(Setup, timecode.Digits) | sign_in(Offset) | wait | restart
+type Events = List<Event> where it.size <= 30
+
+// The model just lists each sign-in. The skew stays within 1, so a width of 2 reaches every offset.
+test "over any enrolments and restarts, only a seed's own used steps keep its codes out" (
+  first: Setup,
+  events: Events,
+) {
+  var key = Keys.random(), setup = first, digits: timecode.Digits = 6
+  var accepted = List<(Setup, Int)>()
+  timecode.enrol_encrypted("ann", seed_of(setup), key, format_of(setup, digits))
+  for event in events {
+    match event {
+      :enrol(next_setup, next_digits) => {
+        setup = next_setup
+        digits = next_digits
+        key = Keys.random()
+        timecode.enrol_encrypted("ann", seed_of(setup), key, format_of(setup, digits))
+        expect Store.enrolment("ann")?.skew == 0
+      }
+      :sign_in(offset) => {
+        format = format_of(setup, digits)
+        app_time = Time.now() + format.step_length * offset
+        step = (app_time - Moment.epoch()) / format.step_length
+        code = app_code(seed_of(setup), app_time, format)
+        if accepted.any(((earlier, used)) => earlier == setup and used >= step) {
+          expect timecode.verify("ann", code, width: 2) fails :already_used
+        } else {
+          expect timecode.verify("ann", code, width: 2) succeeds
+          accepted.push((setup, step))
+        }
+      }
+      :wait => Time.advance(30s)
+      :restart => restart(key)
+    }
+  }
+}
+
+fn seed_of(setup: Setup) -> Str {
+  if setup.is_other_seed { other_seed } else { seed }
+}
+
+fn format_of(setup: Setup, digits: timecode.Digits) -> Format {
+  Format { digits, step_length: if setup.is_slow { 60s } else { 30s }, hash: setup.hash }
+}
+
 test "the bytes don't contain the seed" {
   timecode.enrol_encrypted("ann", seed, Keys.random())
   raw = "12345678901234567890"
