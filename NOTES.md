@@ -5,12 +5,11 @@
   ordinary way can't leave memory at all. A service that keeps enrolments on disk has to name a
   storage key at enrolment, while it still has the seed anyway, and its store then gets an encrypted
   copy. Whoever holds both that key and the store's contents can decrypt those seeds.
-- **What if a user re-enrols with the seed that they already have?** "Starts afresh" would let a
+- **What if a user re-enrols with a seed that they have, or once had?** "Starts afresh" would let a
   used code in again, against "never accepted twice". We chose the safer one: the skew is forgotten,
-  but used steps stay used. Only the current enrolment is compared, and another hash or step length
-  counts as another seed. So going back to an earlier seed after a different one does start afresh,
-  and lets its used codes in again until they expire. Services should make a new seed for each
-  enrolment.
+  but used steps stay used. For that, an enrolment keeps a fingerprint of each earlier seed that the
+  user signed in with. They're never dropped, since no age is safe for every width and clock, so a
+  service should limit how often a user can re-enrol. Is there an age after which they may go?
 - **Which hash?** The spec asks for the library's HMAC, which is SHA-256, so that's the default. But
   many authenticator apps only use SHA-1, whatever they're told, so an enrolment can ask for that
   instead. It comes from sha1.stet, and not from the library.
@@ -29,9 +28,11 @@
    anyone's wrong guesses.
 4. My code has exactly the configured number of digits, and its leading zeros count.
 5. My seed is never printed, logged or returned.
-6. When I re-enrol with a new seed, the old seed stops working and nothing learned about it is kept.
+6. When I re-enrol with a new seed, the old seed stops working, and neither its skew nor its used
+   steps apply to the new one.
 7. An enrolment that an earlier version wrote to disk still works.
-8. How long it takes to compare my code, or my seed, doesn't show how much of a guess was right.
+8. How long it takes to compare my code, or to recognize my seed, doesn't show how much of a guess
+   was right.
 
 ## Other rules
 - If a code matches two unused steps in the window, the later one is used up. If it also matches a
@@ -40,6 +41,7 @@
 - A seed may be any size but empty. Its case, spaces, padding and leftover bits are ignored.
 - Two seeds count as the same if HMAC takes them for the same key, as it does when one just has
   extra zero bytes at its end, or one is over 64 bytes and the other is its digest.
+- A seed's used steps are kept apart for each hash and step length.
 - Digits, step length and hash are fixed at enrolment, since the app's are. The width is per call.
 - User names are compared exactly as the store compares them.
 - Steps count from the start of 1970, and there are none before it.

@@ -70,6 +70,11 @@ A sealed seed can't be written anywhere, so a store that uses files or a databas
 both that key and the stored bytes can decrypt the seed. To use it, put `may use keys` below the
 package's entry in your package.stet. The rest of the package needs no grants.
 
+An enrolment also has a fingerprint and the last used step of each earlier seed that the user signed
+in with, which take about 50 bytes a seed. Those aren't encrypted, and nothing in the bytes but the
+seed is protected from being changed. The package's first version can't read what this one writes,
+so servers that share a store have to be upgraded together.
+
 demo/main.stet is a command with such a store. With an app that has the same seed and uses SHA-256:
 
     stet build demo/main.stet -o tmp/demo && cd tmp
@@ -105,15 +110,14 @@ A test can also set `Time.moment` and `Store.is_down`, and read `Store.enrolment
   `max_skew`.
 - A code has exactly the configured number of digits. They're the last digits, with leading zeros,
   of the number that RFC 4226 takes from the HMAC of the step. Our HMAC-SHA-1 is only tested.
-- Enrolling saves only for the given user, in the given format. It starts with no skew and no used
-  steps, except that the same seed, hash and step length keep their used steps. Seeds are the same
-  exactly when they're the same key to HMAC. Getting the seed from the caller's base32 as far as that
-  comparison is only tested.
-- If `from_bytes` reads what `to_bytes` wrote, the last used step, the skew and the format are as
-  they were. That the seed is too is only tested.
-- Comparing a code with a right one, or a seed with another, calls a function that the compiler
-  doesn't let branch on their bytes. That's about the source, and only that comparison. No timing
-  has been measured.
+- Enrolling saves only for the given user, in the given format. It starts with no skew, and with
+  just the used steps that the user has had with the same step length and fingerprint, which is an
+  HMAC under the seed. So a used step is still used whenever the same codes come back, whatever was
+  enrolled in between. Getting the seed from the caller's base32 is only tested.
+- If `from_bytes` reads what `to_bytes` wrote, the skew, the format and the used steps, including
+  earlier seeds', are as they were. That the seed is too is only tested.
+- Comparing a code with a right one calls a function that the compiler doesn't let branch on their
+  bytes. That's about the source, and only that comparison. No timing has been measured.
 
 The proofs are about one call at a time, and take the store at its word. It has to return what was
 last saved, never reuse a user's revision, and compare and save in one step. They also assume the
@@ -128,7 +132,8 @@ an enrolment's fields.
 - That callers who race, or meet a failing store, get a code accepted at most once.
 - That a seed is stored only as ciphertext, comes back whole, and can't be read for another user or
   with another key. So a used code stays used if its seed is enrolled again after a restart.
-- That enrolments which the first version wrote can still be read.
+- That different seeds have different fingerprints, so that a new one starts afresh.
+- That enrolments which earlier versions wrote can still be read.
 - The demo's store, and the fakes.
 
 The library calls its cryptography experimental, and no cryptographer has read this package's SHA-1.

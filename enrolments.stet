@@ -2,7 +2,7 @@
 
 part stored
 
-import ./seeds { Digits, Hash, Seed, Step }
+import ./seeds { Digits, Fingerprint, Hash, Seed, Step }
 
 // The most steps by which a window can be moved from the current step, in either direction.
 pub const max_skew = 10
@@ -33,18 +33,33 @@ pub type Enrolment {
   pub readonly step_length: StepLength,
   pub readonly skew: Skew = 0,  // It's positive if the user's clock is ahead.
   pub readonly last_step: Step? = none,
+  // The last used step of each other series that this user has signed in with.
+  retired: Map<Series, Step> = Map(),
 }
+
+// What decides an app's code at each moment, apart from how many of its digits are shown.
+pub data Series { fingerprint: Fingerprint, step_length: StepLength }
 
 pub fn start(take seed: Seed, format: Format) -> Enrolment {
   Enrolment { seed, digits: format.digits, step_length: format.step_length }
 }
 
-// Prepares a new enrolment to take the place of `earlier`. If it would make the same codes, the
-// used steps stay used, or repeating an enrolment would let a code in for a second time.
+// Prepares a new enrolment to take the place of `earlier`. Each series keeps its used steps, or
+// repeating an enrolment, now or after others, would let a code in for a second time.
 internal fn Enrolment.take_over_from(edit self, earlier: Enrolment) {
-  if @seed.is_same_as(earlier.seed) and @step_length == earlier.step_length {
-    @last_step = earlier.last_step
-  }
+  claim @carries_on_from(earlier)
+  claim identical(self, Enrolment { ..old self, last_step: @last_step, retired: @retired })
+
+  @retired = earlier.retired
+  if earlier.last_step is some(last) { @retired[earlier.series()] = last }
+  @last_step = @retired.swap_remove(@series())
+}
+
+internal fn Enrolment.series(self) -> Series {
+  // The claims on enrolling rely on this to tell seeds and step lengths apart.
+  claim result.fingerprint == @seed.fingerprint() and result.step_length == @step_length
+
+  Series { fingerprint: @seed.fingerprint(), step_length: @step_length }
 }
 
 // Uses up the code's step and learns from it. `width` is the number of steps on each side of the
@@ -107,6 +122,22 @@ fn Enrolment.matches(self, step: Step, code: Str) -> Bool {
 
 internal spec fn Enrolment.is_for(self, seed: Seed, format: Format) -> Bool {
   identical(@seed, seed) and @digits == format.digits and @step_length == format.step_length
+}
+
+// Says that every series has just the used steps that it had, including the one that's now current.
+internal spec fn Enrolment.carries_on_from(self, earlier: Enrolment) -> Bool {
+  opaque
+
+  @last_step == earlier.last_step_in(@series())
+    and every series: Series { @last_step_in(series) == earlier.last_step_in(series) }
+}
+
+internal spec fn Enrolment.has_used_nothing(self) -> Bool {
+  @last_step is none and @retired.is_empty()
+}
+
+internal spec fn Enrolment.last_step_in(self, series: Series) -> Step? {
+  if series == @series() and @last_step is not none { @last_step } else { @retired.get(series) }
 }
 
 internal spec fn Enrolment.has_same_codes(self, other: Enrolment) -> Bool {
@@ -187,6 +218,15 @@ spec fn Enrolment.has_code(self, step: Step, code: Str) -> Bool {
 
 internal spec fn Enrolment.has_used(self, step: Int) -> Bool {
   @last_step is some(last) and step <= last
+}
+
+internal spec fn Enrolment.has_used_in(self, series: Series, step: Int) -> Bool {
+  if series == @series() { return @has_used(step) }
+  @retired.get(series) is some(last) and step <= last
+}
+
+internal spec fn Enrolment.has_same_retired_steps(self, other: Enrolment) -> Bool {
+  @retired == other.retired
 }
 
 spec fn Enrolment.is_replay(self, code: Str, now: Moment, width: Size) -> Bool {

@@ -1,4 +1,4 @@
-// The harms that must never happen, stated over several sign-ins. It's only here for its proofs.
+// The harms that must never happen, stated over several calls. It's only here for its proofs.
 
 import keys
 import ./enrolments { Enrolment, Format }
@@ -45,13 +45,26 @@ pub fn accepted_steps(edit user: Enrolment, attempts: [Attempt]) -> List<Int> {
 pub fn after_events(was: Enrolment, events: [Event], step: Step) -> Enrolment {
   claim if was.has_used(step) and result.has_same_codes(was) { result.has_used(step) }
 
+  series = was.series()
   var user = copy was
   for event in events {
+    invariant if was.has_used(step) { user.has_used_in(series, step) }
+
     match event {
-      :attempt(attempt) => _ = is_accepted(edit user, attempt)
+      :attempt(attempt) => {
+        spec before = user
+        _ = is_accepted(edit user, attempt)
+        prove user.series() == before.series()
+        prove user.has_same_retired_steps(before)
+        prove if before.has_used(step) { user.has_used(step) }
+        prove if was.has_used(step) { user.has_used_in(series, step) }
+      }
       :enrolment(seed, format) => {
         var next = enrolments.start(copy seed, format)
         next.take_over_from(user)
+        prove next.last_step_in(series) == user.last_step_in(series)
+        prove next.last_step == user.last_step_in(next.series())
+        prove if was.has_used(step) { next.has_used_in(series, step) }
         user = next
       }
     }
@@ -66,6 +79,7 @@ pub fn after_restart(was: Enrolment, user: Str, storage_key: keys.Key) -> Enrolm
     result.last_step == was.last_step
       and result.skew == was.skew
       and result.format() == was.format()
+      and result.has_same_retired_steps(was)
   }
 
   claim never (fails enrolments.StorageError.damaged)

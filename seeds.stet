@@ -11,6 +11,7 @@ sealed Hidden from host to timecode.Store.save
 
 pub type Hash = sha1 | sha256
 pub type Digits = Int where 6 <= it <= 8
+pub type Fingerprint = List<u8>
 
 // How many whole step lengths have passed since the start of 1970.
 pub type Step = Int where it >= 0
@@ -47,7 +48,8 @@ KeyUnavailable is Shown {
 
 type Key = List<u8> where it.size > 0
 
-const block_size = 64
+// No step has this counter, so a fingerprint gives away no code. Stored enrolments depend on it.
+const fingerprint_counter: [u8; 8] = [0xff; 8]
 
 pub fn from_base32(text: Str, hash: Hash) -> Seed fails InvalidSeed {
   Seed { key: Frozen.of(Hidden(decode(text))), hash }
@@ -91,12 +93,12 @@ fn decode(text: Str) -> Key fails InvalidSeed {
   Key.of(bytes) else fail InvalidSeed.empty
 }
 
-// Two different seeds can be one key to HMAC, and then they have all the same codes.
-internal fn Seed.is_same_as(self, other: Seed) -> Bool {
-  claim result == @has_same_key(other)
-  claim if @hash == other.hash { secrets_are_equal called }
+// Recognizes a seed that's enrolled again, without keeping it. This is an HMAC and not a digest,
+// since two different seeds can be one key to HMAC, and then they have all the same codes.
+internal fn Seed.fingerprint(self) -> Fingerprint {
+  claim result == @hmac(fingerprint_counter)
 
-  @hash == other.hash and secrets_are_equal(@key_block(), other.key_block())
+  @mac(fingerprint_counter)
 }
 
 // `==` gives the same answers, but its timing would tell a guesser how many bytes were right. It
@@ -105,36 +107,10 @@ internal fn secrets_are_equal(a: constant_time [u8], b: constant_time [u8]) -> c
   sha256.constant_time_eq(a, b)
 }
 
-// The key as HMAC uses it, which fills one block of either hash.
-fn Seed.key_block(self) -> List<u8> {
-  key = reveal @key.value
-  var block = if key.size <= block_size {
-    copy key
-  } else {
-    match @hash {
-      :sha1 => concat([sha1.digest(key)])
-      :sha256 => concat([sha256.sha256(key)])
-    }
-  }
-
-  block.grow_to(block_size, 0)
-  block
-}
-
 internal spec fn Seed.hash_used(self) -> Hash { @hash }
 
 internal spec fn Seed.has_same_key(self, other: Seed) -> Bool {
-  @hash == other.hash and every i in 0..64 { @key_byte(i) == other.key_byte(i) }
-}
-
-// RFC 2104 hashes a key of more than 64 bytes, and then pads any key with zeros.
-spec fn Seed.key_byte(self, i: Int) -> u8 {
-  key = @revealed()
-  if key.size <= 64 { return key.get(i) else 0 }
-  match @hash {
-    :sha1 => sha1.digest(key).get(i) else 0
-    :sha256 => sha256.sha256(key).get(i) else 0
-  }
+  every counter: [u8; 8] { @hmac(counter) == other.hmac(counter) }
 }
 
 // This is for claims, which can't say `reveal`. It has to stay private.
@@ -176,16 +152,18 @@ spec fn ends_number(digits: [u8], number: Int) -> Bool {
 fn Seed.number(self, step: Step) -> u32 {
   claim result == truncated(@hmac(big_endian_bytes(step, 8)))
 
-  counter = u64(step).be_bytes()
-  key = reveal @key.value
-  mac: List<u8> = match @hash {
-    :sha1 => concat([sha1.hmac(key, counter)])
-    :sha256 => concat([sha256.hmac(key, counter).to_send()])
-  }
-
+  mac = @mac(u64(step).be_bytes())
   offset = mac[mac.size - 1] & 0x0f
   word = mac.be32(offset) else panic("an HMAC has at least 20 bytes")
   word & 0x7fff_ffff
+}
+
+fn Seed.mac(self, message: [u8]) -> List<u8> {
+  key = reveal @key.value
+  match @hash {
+    :sha1 => concat([sha1.hmac(key, message)])
+    :sha256 => concat([sha256.hmac(key, message).to_send()])
+  }
 }
 
 fn last_digits(number: u32, count: Digits) -> List<u8> {

@@ -24,12 +24,13 @@ data Stored {
   step_length: StepLength,
   skew: Skew,
   last_step: Step?,
+  retired: Map<Series, Step> = Map(),
 }
 
 Stored is Bytes
 
-// Only the seed is encrypted. The rest, such as the last used step, is as safe as the store keeps
-// it.
+// Only the seed is encrypted. The rest, such as the used steps and earlier seeds' fingerprints, is
+// as safe as the store keeps it.
 pub fn Enrolment.to_bytes(self) -> List<u8> fails StorageError {
   bytes.encode(Stored {
     seed: @seed.encrypted() else fail :not_encrypted,
@@ -37,6 +38,7 @@ pub fn Enrolment.to_bytes(self) -> List<u8> fails StorageError {
     step_length: @step_length,
     skew: @skew,
     last_step: @last_step,
+    retired: @retired,
   })
 }
 
@@ -49,5 +51,6 @@ pub fn from_bytes(encoded: [u8], user: Str, storage_key: keys.Key) -> Enrolment
     step_length: stored.step_length,
     skew: stored.skew,
     last_step: stored.last_step,
+    retired: stored.retired,
   }
 }

@@ -84,16 +84,16 @@ pub fn from_bytes(encoded: [u8], user: Str, storage_key: keys.Key) -> Enrolment
 }
 
 fn install(user: Str, seed: seeds.Seed, format: Format) fails StoreError {
-  // It starts afresh, except that enrolling the same seed again doesn't bring a used step back.
+  // It starts afresh, except that enrolling an earlier seed again doesn't bring a used step back.
   claim before Store.save(saved_user, next, expected) {
     saved_user == user
       and next.skew == 0
       and if expected is some(revision) {
         last Store.load(user) returned :found(was, loaded)
           and loaded == revision
-          and next.last_step == if next.has_same_codes(was) { was.last_step } else { none }
+          and next.carries_on_from(was)
       } else {
-        next.last_step is none
+        next.has_used_nothing()
       }
   }
 

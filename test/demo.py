@@ -32,6 +32,14 @@ FIRST_VERSION_ROWS = {
     ),
 }
 
+# A row of the second version, with another seed in place of SEED, whose step 59,977,620 was used.
+ROW_WITH_RETIRED_SEED = (
+    "000000000000000486f428af4392b6b1cee9ec1df1e000061b80c3c90182214f14b95853425771584c7a4559"
+    "735150637258666c574276413631686c547958394b4338324c5a38333775786a3966657370722d6f76356276"
+    "6f36345674486b58345356307239566558556c716c7034546a373743616f55c02ea96282b1cef7fe1b80c3c9"
+    "015820850a971268fd7cb4f901a80c4d0a253a213ffa8f6a2a2de38f47d409de9447891b942f9303"
+)
+
 
 def code_for(step, digits=6, digest="sha256"):
     mac = hmac.digest(SEED, step.to_bytes(8, "big"), digest)
@@ -90,3 +98,8 @@ with tempfile.TemporaryDirectory() as folder:
     ]:
         outcome = run("verify", user, code)
         assert outcome == expected, (user, code, outcome)
+
+    # It also still recognizes the seeds that it used to have.
+    Path(folder, "enrolments/cy").write_bytes(bytes.fromhex(ROW_WITH_RETIRED_SEED))
+    assert run("enrol", "cy", stdin=seed_text) == (0, "enrolled")
+    assert run("verify", "cy", code_for(59_977_620)) == (1, USED)
