@@ -9,6 +9,7 @@ import subprocess
 import tempfile
 import time
 from concurrent.futures import ThreadPoolExecutor, wait
+from contextlib import contextmanager
 from pathlib import Path
 
 SEED = b"12345678901234567890"
@@ -63,6 +64,15 @@ with tempfile.TemporaryDirectory() as folder:
         )
         return done.returncode, (done.stdout + done.stderr).strip()
 
+    @contextmanager
+    def store_locked():
+        lock = os.open(f"{folder}/enrolments", os.O_RDONLY)
+        try:
+            fcntl.flock(lock, fcntl.LOCK_EX)
+            yield
+        finally:
+            os.close(lock)
+
     seed_text = base64.b32encode(SEED).decode()
     assert run("enrol", "ann", stdin=seed_text + "\n") == (0, "enrolled")
     stored = Path(folder, "enrolments/ann").read_bytes()
@@ -74,12 +84,9 @@ with tempfile.TemporaryDirectory() as folder:
 
     # Each process starts with nothing in memory, so only the store can stop the repeats. Left alone
     # they seldom overlap, so the store's lock is held here while they all load the same revision.
-    with ThreadPoolExecutor(8) as pool:
-        lock = os.open(f"{folder}/enrolments", os.O_RDONLY)
-        fcntl.flock(lock, fcntl.LOCK_EX)
+    with ThreadPoolExecutor(8) as pool, store_locked():
         racers = [pool.submit(run, "verify", "ann", code) for _ in range(8)]
         finished_early, _ = wait(racers, timeout=1)
-        os.close(lock)
     outcomes = sorted(racer.result() for racer in racers)
     assert not finished_early, "a process saved without the lock"
     assert outcomes == [(0, "accepted")] + [(1, USED)] * 7, outcomes
@@ -103,3 +110,16 @@ with tempfile.TemporaryDirectory() as folder:
     Path(folder, "enrolments/cy").write_bytes(bytes.fromhex(ROW_WITH_RETIRED_SEED))
     assert run("enrol", "cy", stdin=seed_text) == (0, "enrolled")
     assert run("verify", "cy", code_for(59_977_620)) == (1, USED)
+
+    # A sign-in loads Di's row and waits for the lock. Meanwhile the row is deleted, and she's
+    # enrolled with a new seed. Enrolling needs the lock too, so that row is made beforehand.
+    row = Path(folder, "enrolments/di")
+    assert run("enrol", "di", stdin="JBSWY3DPEHPK3PXP") == (0, "enrolled")
+    new_row = row.rename(f"{folder}/new_row")
+    assert run("enrol", "di", stdin=seed_text) == (0, "enrolled")
+    with ThreadPoolExecutor(1) as pool, store_locked():
+        racer = pool.submit(run, "verify", "di", code_for(current_step()))
+        wait([racer], timeout=1)
+        new_row.replace(row)
+    assert racer.result() == (1, WRONG), racer.result()
+    assert run("verify", "di", code_for(current_step() + 1)) == (1, WRONG)
