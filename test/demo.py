@@ -4,6 +4,7 @@
 import base64
 import fcntl
 import hmac
+import itertools
 import os
 import subprocess
 import tempfile
@@ -110,6 +111,21 @@ with tempfile.TemporaryDirectory() as folder:
     Path(folder, "enrolments/cy").write_bytes(bytes.fromhex(ROW_WITH_RETIRED_SEED))
     assert run("enrol", "cy", stdin=seed_text) == (0, "enrolled")
     assert run("verify", "cy", code_for(59_977_620)) == (1, USED)
+
+    # Whatever happens to a user's row, no two of their saves have the same revision.
+    for number, events in enumerate(itertools.product(["enrol", "sign in", "delete"], repeat=3)):
+        user = f"user {number}"
+        row = Path(folder, "enrolments", user)
+        revisions = []
+        for event in ["enrol", *events]:
+            if event == "delete":
+                row.unlink(missing_ok=True)
+            elif event == "enrol":
+                assert run("enrol", user, stdin=seed_text) == (0, "enrolled")
+                revisions.append(row.read_bytes()[:8])
+            elif run("verify", user, code_for(current_step())) == (0, "accepted"):
+                revisions.append(row.read_bytes()[:8])
+        assert len(set(revisions)) == len(revisions), f"a revision came back in {events}"
 
     # A sign-in loads Di's row and waits for the lock. Meanwhile the row is deleted, and she's
     # enrolled with a new seed. Enrolling needs the lock too, so that row is made beforehand.
