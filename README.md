@@ -15,7 +15,10 @@ SystemTime is Time {
   fn now(self) -> Moment { Clock.now() }
 }
 
-shared type MemoryStore { rows: Map<Text, (Enrolment, Revision)> = Map() }
+shared type MemoryStore {
+  rows: Map<Text, (Enrolment, Revision)> = Map(),
+  latest: Revision = 0,  // A user must never get a revision again, even if their row is deleted.
+}
 
 MemoryStore is Store {
   fn load(self, user: Str) -> Store.load {
@@ -26,7 +29,8 @@ MemoryStore is Store {
   // Comparing the revision and saving have to be one step, or a code could be accepted twice.
   fn save(edit self, user: Str, take enrolment: Enrolment, expected: Revision?) -> Store.save {
     if @rows.get(user)?.1 != expected { return :conflict }
-    @rows[user] = (enrolment, (expected else 0) + 1)
+    @latest += 1
+    @rows[user] = (enrolment, @latest)
     :saved
   }
 }

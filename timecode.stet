@@ -27,7 +27,8 @@ pub port Time {
   now() -> Moment
 }
 
-// The store gives each save a revision that it has never used before for that user.
+// The store gives each save a revision that it has never used before for that user, even in a row
+// that it has since deleted. Otherwise a slow sign-in could save an old seed over a new one.
 pub type Revision = Int
 
 pub port Store {

@@ -40,7 +40,9 @@ FileStore is Store {
       // The lock makes the comparison and the write one step, even between processes.
       _lock = io.lock("{@folder}/")
       if @read(user)?.0 != expected { return :conflict }
-      revision = u64((expected else 0) + 1)
+
+      // It's random, because a count would start again if the file were deleted.
+      revision = u64(Random.below(Int.max_value()))
       io.save_private("{@folder}/{user}", concat([revision.be_bytes(), enrolment.to_bytes()]))
       :saved
     } catch problem {
