@@ -62,8 +62,12 @@ const max_attempts = 10
 // database.
 pub fn enrol(user: Str, seed: Str, format: Format = Format {}) fails InvalidSeed | StoreError
     uses Store {
-  claim before Store.save(saved_user, next, _) { saved_user == user and next.format() == format }
+  claim before Store.save(saved_user, next, expected) {
+    saved_user == user and next.format() == format and starts_afresh(user, next, expected)
+  }
+
   claim succeeds == Store.save returned :saved
+  claim if fails StoreError(problem) { is_store_at_fault(problem) }
 
   install(user, seeds.from_base32(seed, format.hash), format)
 }
@@ -72,8 +76,12 @@ pub fn enrol(user: Str, seed: Str, format: Format = Format {}) fails InvalidSeed
 // `storage_key`. Whoever has both that key and those bytes can decrypt the seed.
 pub fn enrol_encrypted(user: Str, seed: Str, storage_key: keys.Key, format: Format = Format {})
     fails InvalidSeed | KeyUnavailable | StoreError uses Store, keys {
-  claim before Store.save(saved_user, next, _) { saved_user == user and next.format() == format }
+  claim before Store.save(saved_user, next, expected) {
+    saved_user == user and next.format() == format and starts_afresh(user, next, expected)
+  }
+
   claim succeeds == Store.save returned :saved
+  claim if fails StoreError(problem) { is_store_at_fault(problem) }
 
   install(user, seeds.storable_from_base32(seed, format.hash, user, storage_key), format)
 }
@@ -85,20 +93,10 @@ pub fn from_bytes(encoded: [u8], user: Str, storage_key: keys.Key) -> Enrolment
 }
 
 fn install(user: Str, seed: seeds.Seed, format: Format) fails StoreError {
-  // It starts afresh, except that enrolling an earlier seed again doesn't bring a used step back.
   claim before Store.save(saved_user, next, expected) {
-    saved_user == user
-      and next.skew == 0
-      and if expected is some(revision) {
-        last Store.load(user) returned :found(was, loaded)
-          and loaded == revision
-          and next.carries_on_from(was)
-      } else {
-        next.has_used_nothing()
-      }
+    saved_user == user and next.is_for(seed, format) and starts_afresh(user, next, expected)
   }
 
-  claim before Store.save(_, next, _) { next.is_for(seed, format) }
   claim succeeds == Store.save returned :saved
   claim if fails problem { is_store_at_fault(problem) }
 
@@ -153,6 +151,18 @@ pub fn verify(user: Str, code: Str, width: Size = 1) fails Refusal | StoreError 
   }
 
   fail StoreError.contended
+}
+
+// Says that `next` has no skew, and just the used steps of the revision that it's to replace.
+spec fn starts_afresh(user: Str, next: Enrolment, expected: Revision?) -> Bool {
+  next.skew == 0
+    and if expected is some(revision) {
+      last Store.load(user) returned :found(was, loaded)
+        and loaded == revision
+        and next.carries_on_from(was)
+    } else {
+      next.has_used_nothing()
+    }
 }
 
 spec fn is_store_at_fault(problem: StoreError) -> Bool {
