@@ -114,6 +114,8 @@ fn install(user: Str, seed: seeds.Seed, format: Format) fails StoreError {
 // Returns if the code is accepted, and fails otherwise. `width` is the number of steps that are
 // allowed on each side of the user's learned skew.
 pub fn verify(user: Str, code: Str, width: Size = 1) fails Refusal | StoreError uses Time, Store {
+  claim never panics
+
   // It only saves an acceptance of this code, and only over the revision that it judged.
   claim before Store.save(saved_user, next, expected) {
     saved_user == user
