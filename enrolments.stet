@@ -114,7 +114,7 @@ internal fn Enrolment.accept(edit self, code: Str, now: Moment, width: Size) fai
   @skew = (@skew + (step - centre).sign()).clamp(-max_skew, max_skew)
 }
 
-fn Enrolment.matches(self, step: Step, code: Str) -> Bool {
+fn Enrolment.matches(self, step: Step, code: constant_time [u8]) -> constant_time Bool {
   claim seeds.secrets_are_equal called
 
   seeds.secrets_are_equal(@seed.code(step, @digits), code)
