@@ -146,6 +146,14 @@ test "a store that's down isn't taken for a missing user" {
   expect enrol("ann", seed_a) fails :unavailable
 }
 
+test "the fake store saves nothing while it's down" {
+  enrol("ann", seed_a)
+  enrolment = Store.enrolment("ann") else panic("Ann is enrolled")
+  Store.is_down = true
+  expect Store.save("bo", enrolment, none) is :failed
+  expect Store.enrolment("bo") is none
+}
+
 test "conflicts are retried, but not forever" {
   enrol("ann", seed_a)
   for _ in 0..20 { Store.save.answer_next(:conflict) }
