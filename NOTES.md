@@ -10,6 +10,12 @@
   but used steps stay used. For that, an enrolment keeps a fingerprint of each earlier seed that the
   user signed in with. They're never dropped, since no age is safe for every width and clock, so a
   service should limit how often a user can re-enrol. Is there an age after which they may go?
+- **Does "never accepted twice" cover the same digits at a later moment?** We take it to be about
+  steps. Digits come round again by chance, as often as a guess is right. They also come round if the
+  same seed is enrolled with a longer step, which counts through the used steps again: two years
+  later from 30 s to 31 s, and 57 years later from 30 s to 60 s. Refusing that enrolment would close
+  the second way. Services should make a new seed for each enrolment.
+- **Should the package limit wrong guesses?** The spec doesn't ask, so that's left to the caller.
 - **Which hash?** The spec asks for the library's HMAC, which is SHA-256, so that's the default. But
   many authenticator apps only use SHA-1, whatever they're told, so an enrolment can ask for that
   instead. It comes from sha1.stet, and not from the library.
@@ -21,7 +27,7 @@
 
 ## Rules that must always hold
 1. Nobody signs in with a code that I've already used, or an older one, even at the same moment as
-   me or through another server.
+   me, through another server, or after I've re-enrolled.
 2. A code lets me in only if it's my seed's code for a step in the window around my learned skew,
    and an unused one from that window does let me in.
 3. My skew moves by at most one step for each sign-in, never passes the bound, and isn't moved by
@@ -48,4 +54,5 @@
 - If the store fails or times out, the code isn't accepted, though it may have been used up.
 - A call gives up with `:contended` after 10 conflicts in a row.
 - Enrolling reads the earlier enrolment first. So if the store can't load one, as when its storage key
-  is lost, that row has to be deleted before the user can enrol again.
+  is lost, that row has to be deleted before the user can enrol again. Their used steps go with it,
+  so they need a new seed.

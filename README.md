@@ -109,7 +109,8 @@ A test can also set `Time.moment` and `Store.is_down`, and read `Store.enrolment
   clock says.
 - A right code in the window gets in, unless it's also the code of a used step or the store is at
   fault. `:unavailable` means that the store failed or didn't answer properly, and `:contended` that
-  it reported 10 conflicts in a row. Each `Refusal` gives a true reason.
+  it reported 10 conflicts in a row. Each `Refusal` gives a true reason. `verify` doesn't panic
+  unless your clock or store does.
 - Each success moves the skew one step toward where the code landed, unless it's already there or at
   `max_skew`.
 - A code has exactly the configured number of digits. They're the last digits, with leading zeros,
@@ -121,7 +122,7 @@ A test can also set `Time.moment` and `Store.is_down`, and read `Store.enrolment
 - If `from_bytes` reads what `to_bytes` wrote, the skew, the format and the used steps, including
   earlier seeds', are as they were. That the seed is too is only tested.
 - Comparing a code with a right one calls a function that the compiler doesn't let branch on their
-  bytes. That's about the source, and only that comparison. No timing has been measured.
+  bytes. That's about the source, and only that comparison. No test measures timing.
 
 The proofs are about one call at a time, and take the store at its word. It has to return what was
 last saved, never reuse a user's revision, and compare and save in one step. They also assume the
