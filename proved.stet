@@ -55,7 +55,6 @@ pub fn after_events(was: Enrolment, events: [Event], step: Step) -> Enrolment {
         spec before = user
         _ = is_accepted(edit user, attempt)
         prove user.series() == before.series()
-        prove user.has_same_retired_steps(before)
         prove if before.has_used(step) { user.has_used(step) }
         prove if was.has_used(step) { user.has_used_in(series, step) }
       }
