@@ -11,8 +11,8 @@
   user signed in with. They're never dropped, since no age is safe for every width and clock, so a
   service should limit how often a user can re-enrol. Is there an age after which they may go?
 - **Does "never accepted twice" cover the same digits at a later moment?** We take it to be about
-  steps. Digits come round again by chance, as often as a guess is right. They also come round if the
-  same seed is enrolled with a longer step, which counts through the used steps again: two years
+  steps. Digits come round again by chance, as often as a guess is right. They also come round if
+  the same seed is enrolled with a longer step, which counts through the used steps again: two years
   later from 30 s to 31 s, and 57 years later from 30 s to 60 s. Refusing that enrolment would close
   the second way. Services should make a new seed for each enrolment.
 - **Should the package limit wrong guesses?** The spec doesn't ask, so that's left to the caller.
@@ -53,6 +53,6 @@
 - Steps count from the start of 1970, and there are none before it.
 - If the store fails or times out, the code isn't accepted, though it may have been used up.
 - A call gives up with `:contended` after 10 conflicts in a row.
-- Enrolling reads the earlier enrolment first. So if the store can't load one, as when its storage key
-  is lost, that row has to be deleted before the user can enrol again. Their used steps go with it,
-  so they need a new seed.
+- Enrolling reads the earlier enrolment first. So if the store can't load one, as when its storage
+  key is lost, that row has to be deleted before the user can enrol again. Their used steps go with
+  it, so they need a new seed.

@@ -117,8 +117,9 @@ A test can also set `Time.moment` and `Store.is_down`, and read `Store.enrolment
   of the number that RFC 4226 takes from the HMAC of the step. Our HMAC-SHA-1 is only tested.
 - Enrolling saves only for the given user, in the given format. It starts with no skew, and with
   just the used steps that the user has had with the same step length and fingerprint, which is an
-  HMAC under the seed. So a used step is still used whenever the same codes come back, whatever was
-  enrolled in between. Getting the seed from the caller's base32 is only tested.
+  HMAC under the seed. So a used step is still used whenever the same seed, hash and step length
+  come back, whatever was enrolled in between. Getting the seed from the caller's base32 is only
+  tested.
 - If `from_bytes` reads what `to_bytes` wrote, the skew, the format and the used steps, including
   earlier seeds', are as they were. That the seed is too is only tested.
 - Comparing a code with a right one calls a function that the compiler doesn't let branch on their
