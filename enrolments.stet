@@ -2,6 +2,7 @@
 
 part stored
 
+import ./lockouts { Limit, Lockout }
 import ./seeds { Digits, Fingerprint, Hash, Seed, Step }
 
 // The most steps by which a window can be moved from the current step, in either direction.
@@ -14,7 +15,8 @@ pub type StepLength = Duration where it > 0s
 // enrolment. An app that isn't told the hash, or ignores it, uses :sha1.
 pub data Format { digits: Digits = 6, step_length: StepLength = 30s, hash: Hash = :sha256 }
 
-pub type Refusal = not_enrolled | malformed | wrong | already_used
+// `locked` has the end of the lock.
+pub type Refusal = not_enrolled | malformed | wrong | already_used | locked(Moment)
 
 Refusal is Shown {
   fn text(self) -> LogLine {
@@ -23,6 +25,7 @@ Refusal is Shown {
       :malformed => "the code doesn't have the right number of digits"
       :wrong => "the code is wrong or has expired"
       :already_used => "the code, or a later one, has already been used"
+      :locked(end) => "the user is locked until {end}, after too many wrong codes"
     }
   }
 }
@@ -35,6 +38,7 @@ pub type Enrolment {
   pub readonly last_step: Step? = none,
   // The last used step of each other series that this user has signed in with.
   retired: Map<Series, Step> = Map(),
+  internal readonly lockout: Lockout = Lockout {},
 }
 
 // What decides an app's code at each moment, apart from how many of its digits are shown.
@@ -62,20 +66,48 @@ internal fn Enrolment.series(self) -> Series {
   Series { fingerprint: @seed.fingerprint(), step_length: @step_length }
 }
 
+pub type Verdict = accepted | missed
+
+// Accepts the code, or counts it as a miss. Either has to be saved before anyone is told of it. Any
+// other refusal changes nothing.
+internal fn Enrolment.check(edit self, code: Str, now: Moment, width: Size, limit: Limit) -> Verdict
+    fails Refusal {
+  spec was = old self
+
+  claim never panics
+  claim terminates
+  claim if succeeds and result is :accepted { is_acceptance(was, self, code, now, width) }
+  claim if succeeds and result is :missed { is_miss(was, self, code, now, width, limit) }
+  claim if fails reason {
+    identical(self, was) and reason is not :wrong and was.may_refuse(reason, code, now, width)
+  }
+
+  // While the user is locked, not even the time that this takes depends on the code.
+  claim if was.lockout.is_locked(now) { Enrolment.matches never called }
+
+  @accept(code, now, width) catch :wrong {
+    @lockout.add_miss(now, limit)
+    return :missed
+  }
+
+  :accepted
+}
+
 // Uses up the code's step and learns from it. `width` is the number of steps on each side of the
 // window's centre.
-internal fn Enrolment.accept(edit self, code: Str, now: Moment, width: Size) fails Refusal {
+fn Enrolment.accept(edit self, code: Str, now: Moment, width: Size) fails Refusal {
   spec was = old self
 
   claim never panics
   claim terminates
   claim if succeeds { is_acceptance(was, self, code, now, width) } else { identical(self, was) }
 
-  // A right code is only refused as a replay. Seed.code always returns, as its own claims say.
+  // A right code is only refused as a replay, or during a lock. Seed.code always returns, as its
+  // own claims say.
   claim every step: Step {
     if was.seed.code(step, was.digits) returns _ {
       if was.is_in_window(step, now, width) and was.has_code(step, code) {
-        succeeds or was.is_replay(code, now, width)
+        succeeds or was.is_replay(code, now, width) or was.lockout.is_locked(now)
       }
     }
   }
@@ -85,6 +117,7 @@ internal fn Enrolment.accept(edit self, code: Str, now: Moment, width: Size) fai
   // So a right code is only ever compared in constant time.
   claim never uses Seed.code except [Enrolment.matches]
 
+  if @lockout.locked_until(now) is some(end) { fail :locked(end) }
   if code.size != @digits or not code.bytes.all(byte => byte.is_digit()) { fail :malformed }
 
   // Two steps can have the same code by chance, so a match with a used step always refuses it, even
@@ -112,6 +145,7 @@ internal fn Enrolment.accept(edit self, code: Str, now: Moment, width: Size) fai
   step = latest else fail :wrong
   @last_step = step
   @skew = (@skew + (step - centre).sign()).clamp(-max_skew, max_skew)
+  @lockout = Lockout {}
 }
 
 fn Enrolment.matches(self, step: Step, code: constant_time [u8]) -> constant_time Bool {
@@ -166,16 +200,41 @@ pub spec fn is_acceptance(
     was.skew
   }
 
-  was.has_code(step, code)
+  not was.lockout.is_locked(now)
+    and was.has_code(step, code)
     and was.is_in_window(step, now, width)
     and not was.has_used(step)
     and not was.is_replay(code, now, width)
     and next.skew == learned
-    and identical(next, Enrolment { ..was, skew: next.skew, last_step: step })
+    and next.lockout.is_clear()
+    and identical(next, Enrolment {
+      ..was,
+      skew: next.skew,
+      last_step: step,
+      lockout: next.lockout,
+    })
 }
 
-// Says that the code is right for a step in the window, and isn't a used step's too. Seed.code
-// returns unless memory runs out.
+// Says that the code is wrong, and that `next` is `was` with that miss counted.
+pub spec fn is_miss(
+  was: Enrolment,
+  next: Enrolment,
+  code: Str,
+  now: Moment,
+  width: Size,
+  limit: Limit,
+) -> Bool {
+  was.may_refuse(:wrong, code, now, width)
+    and next.lockout.is_one_miss_after(was.lockout, now, limit)
+    and next.differs_only_in_lockout(was)
+}
+
+internal spec fn Enrolment.differs_only_in_lockout(self, was: Enrolment) -> Bool {
+  identical(self, Enrolment { ..was, lockout: @lockout })
+}
+
+// Says that the code is right for a step in the window and isn't a used step's too, and that the
+// user isn't locked. Seed.code returns unless memory runs out.
 internal spec fn Enrolment.must_accept(self, code: Str, now: Moment, width: Size) -> Bool {
   is_right = any step: Step {
     @is_in_window(step, now, width)
@@ -183,7 +242,7 @@ internal spec fn Enrolment.must_accept(self, code: Str, now: Moment, width: Size
       and @has_code(step, code)
   }
 
-  is_right and not @is_replay(code, now, width)
+  is_right and not @is_replay(code, now, width) and not @lockout.is_locked(now)
 }
 
 // Says that this is a true reason to refuse the code.
@@ -194,10 +253,12 @@ internal spec fn Enrolment.may_refuse(
   now: Moment,
   width: Size,
 ) -> Bool {
+  if @lockout.is_locked(now) { return reason is :locked(end) and end == @lockout.end }
+
   is_well_formed = code.size == @digits and every byte in code.bytes { '0' <= byte <= '9' }
   is_right = any step: Step { @is_in_window(step, now, width) and @has_code(step, code) }
   match reason {
-    :not_enrolled => false
+    :not_enrolled | :locked(_) => false
     :malformed => not is_well_formed
     :wrong => is_well_formed and not is_right and not @is_replay(code, now, width)
     :already_used => @is_replay(code, now, width)

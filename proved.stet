@@ -2,14 +2,18 @@
 
 import keys
 import ./enrolments { Enrolment, Format }
+import ./lockouts { Limit }
 import ./seeds { Seed, Step }
 
-pub data Attempt { code: Text, now: Moment, width: Size }
+pub data Attempt { code: Text, now: Moment, width: Size, limit: Limit }
 pub type Event = attempt(Attempt) | enrolment(Seed, Format)
 
 fn is_accepted(edit user: Enrolment, attempt: Attempt) -> Bool {
-  user.accept(attempt.code, attempt.now, attempt.width) catch _ { return false }
-  true
+  verdict = user.check(attempt.code, attempt.now, attempt.width, attempt.limit) catch _ {
+    return false
+  }
+
+  verdict is :accepted
 }
 
 // A code that has just been accepted is refused, whatever the clock says and however wide the
@@ -72,13 +76,15 @@ pub fn after_events(was: Enrolment, events: [Event], step: Step) -> Enrolment {
   user
 }
 
-// A restart can't bring a used step back, or change the skew or the format.
+// A restart can't bring a used step back, forget a miss or a lock, or change the skew or the
+// format.
 pub fn after_restart(was: Enrolment, user: Str, storage_key: keys.Key) -> Enrolment {
   claim if succeeds {
     result.last_step == was.last_step
       and result.skew == was.skew
       and result.format() == was.format()
       and result.has_same_retired_steps(was)
+      and result.lockout == was.lockout
   }
 
   claim never (fails enrolments.StorageError.damaged)

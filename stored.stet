@@ -25,6 +25,7 @@ data Stored {
   skew: Skew,
   last_step: Step?,
   retired: Map<Series, Step> = Map(),
+  lockout: Lockout = Lockout {},
 }
 
 Stored is Bytes
@@ -39,6 +40,7 @@ pub fn Enrolment.to_bytes(self) -> List<u8> fails StorageError {
     skew: @skew,
     last_step: @last_step,
     retired: @retired,
+    lockout: @lockout,
   })
 }
 
@@ -52,5 +54,6 @@ pub fn from_bytes(encoded: [u8], user: Str, storage_key: keys.Key) -> Enrolment
     skew: stored.skew,
     last_step: stored.last_step,
     retired: stored.retired,
+    lockout: stored.lockout,
   }
 }

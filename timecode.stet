@@ -1,5 +1,5 @@
 // Verifies an authenticator app's time-based codes (RFC 6238). It learns how far each user's clock
-// has drifted, and never accepts a code twice.
+// has drifted, never accepts a code twice, and limits wrong guesses.
 
 pub module
 
@@ -7,6 +7,7 @@ must only panic explicitly
 
 import keys
 import ./enrolments
+import ./lockouts
 import ./seeds
 
 pub type Digits = seeds.Digits
@@ -15,11 +16,14 @@ pub type Format = enrolments.Format
 pub type Hash = seeds.Hash
 pub type InvalidSeed = seeds.InvalidSeed
 pub type KeyUnavailable = seeds.KeyUnavailable
+pub type Limit = lockouts.Limit
+pub type LockingCount = lockouts.LockingCount
 pub type Refusal = enrolments.Refusal
 pub type Skew = enrolments.Skew
 pub type Step = seeds.Step
 pub type StepLength = enrolments.StepLength
 pub type StorageError = enrolments.StorageError
+pub type Wait = lockouts.Wait
 
 pub const max_skew = enrolments.max_skew
 
@@ -36,7 +40,7 @@ pub port Store {
 
   // In one atomic step, saves the enrolment if the user's revision is still `expected`, where none
   // means that they're missing. Otherwise it changes nothing and returns :conflict. This is what
-  // stops two callers from accepting the same code at once.
+  // stops two callers from accepting the same code at once, or from sharing one try.
   save(user: Str, take enrolment: Enrolment, expected: Revision?) keeps within 5s
     -> saved | conflict | failed
 }
@@ -112,22 +116,41 @@ fn install(user: Str, seed: seeds.Seed, format: Format) fails StoreError {
 }
 
 // Returns if the code is accepted, and fails otherwise. `width` is the number of steps that are
-// allowed on each side of the user's learned skew.
-pub fn verify(user: Str, code: Str, width: Size = 1) fails Refusal | StoreError uses Time, Store {
+// allowed on each side of the user's learned skew. A code that's refused as :wrong is a miss, and
+// `limit` says when misses lock the user.
+pub fn verify(user: Str, code: Str, width: Size = 1, limit: Limit = Limit {})
+    fails Refusal | StoreError uses Time, Store {
   claim never panics
 
-  // It only saves an acceptance of this code, and only over the revision that it judged.
+  // It only saves an acceptance of this code or its miss, and only over the revision that it
+  // judged.
   claim before Store.save(saved_user, next, expected) {
     saved_user == user
       and last Time.now returned now
       and last Store.load(user) returned :found(was, revision)
       and expected == revision
+      and (enrolments.is_acceptance(was, next, code, now, width)
+        or enrolments.is_miss(was, next, code, now, width, limit))
+  }
+
+  // Whether a guess was right is only told once it has been saved, and nothing is saved after that.
+  claim (succeeds or fails Refusal.wrong) == Store.save returned :saved
+  claim before Store.save(_, _, _) { Store.save never returned :saved }
+  claim if succeeds {
+    last Time.now returned now
+      and last Store.load(user) returned :found(was, _)
+      and last Store.save(_, next, _) returned :saved
       and enrolments.is_acceptance(was, next, code, now, width)
   }
 
-  claim succeeds == Store.save returned :saved
+  claim if fails Refusal.wrong {
+    last Time.now returned now
+      and last Store.load(user) returned :found(was, _)
+      and last Store.save(_, next, _) returned :saved
+      and enrolments.is_miss(was, next, code, now, width, limit)
+  }
 
-  // Only the store can keep out a right code that's unused.
+  // Only a lock or the store can keep out a right code that's unused.
   claim if last Time.now returned now and last Store.load(user) returned :found(was, _) {
     if was.must_accept(code, now, width) { succeeds or fails StoreError }
   }
@@ -148,8 +171,10 @@ pub fn verify(user: Str, code: Str, width: Size = 1) fails Refusal | StoreError 
   now = Time.now()
   for _ in 0..max_attempts {
     var (enrolment, revision) = load(user) else fail Refusal.not_enrolled
-    enrolment.accept(code, now, width)
-    if save(user, enrolment, revision) { return }
+    verdict = enrolment.check(code, now, width, limit)
+    if not save(user, enrolment, revision) { continue }
+    if verdict is :missed { fail Refusal.wrong }
+    return
   }
 
   fail StoreError.contended

@@ -39,6 +39,11 @@ refused not-yours          'Elsewhere.send(user)'
 # Nor can they bring a used step back, or try codes without the store knowing.
 refused private-field      'user.last_step = none'
 refused not-public         'user.accept("123456", Clock.now(), 1)'
+refused not-public         '_ = user.check("123456", Clock.now(), 1, timecode.Limit {})'
+
+# Nor forget a miss or end a lock.
+refused private-field      'user.lockout.misses = 0'
+refused private-field      'user.lockout.end = none'
 
 # Nor move the window, change what a step means, or take on another enrolment's used steps.
 refused private-field      'user.skew = 0'

@@ -1,0 +1,119 @@
+import keys { FakeKeys, Keys }
+import tasks
+import time
+import timecode { Format, Limit, Refusal, Store, Time, app_code, verify }
+
+with timecode, Keys, keys.KeyChecks = FakeKeys.new()
+
+// Ann's code is 881794 from 09:00:00, when each test begins, and 107972 from 09:00:30.
+const seed = "GEZDGNBVGY3TQOJQGEZDGNBVGY3TQOJQ"
+const format = Format { hash: :sha1 }
+
+fn enrol_ann() { timecode.enrol("ann", seed, format) }
+
+fn at(clock: Str) -> Moment {
+  time.parse("2027-03-01T{clock}Z") else panic("it's a time of day")
+}
+
+fn miss(times: Int = 1, limit: Limit = Limit {}) {
+  for _ in 0..times { expect verify("ann", "000000", limit: limit) fails :wrong }
+}
+
+fn expect_locked_until(end: Moment, code: Str = "000000", limit: Limit = Limit {}) {
+  expect verify("ann", code, limit: limit) fails Refusal.locked(end)
+}
+
+// Replaces Ann's enrolment with what a store on disk would have after a restart.
+fn restart(key: keys.Key) {
+  :found(enrolment, revision) = Store.load("ann") else panic("Ann is enrolled")
+  expect Store.save("ann", timecode.from_bytes(enrolment.to_bytes(), "ann", key), revision)
+    is :saved
+}
+
+test "an accepted code clears the count" {
+  enrol_ann()
+  miss(4)
+  expect verify("ann", "881794") succeeds
+  miss(5)
+  expect_locked_until(at("09:01:00"))
+}
+
+test "five misses keep every code out for a minute, and then the right one works" {
+  enrol_ann()
+  miss(5)
+  Time.moment = at("09:00:59")
+  for code in ["107972", "000000", "12"] { expect_locked_until(at("09:01:00"), code) }
+  expect Store.save.calls.size == 6
+  Time.moment = at("09:01:00")
+  expect verify("ann", "107972") succeeds
+}
+
+test "a used code gets the same answer as any other during a lock, and stays used" {
+  enrol_ann()
+  verify("ann", "881794")
+  miss(5)
+  expect_locked_until(at("09:01:00"), "881794")
+  Time.moment = at("09:01:00")
+  expect verify("ann", "881794") fails :already_used
+}
+
+test "the caller sets the count that locks, and the first and longest waits" {
+  limit = Limit { misses: 2, first_wait: 10s, longest_wait: 25s }
+  enrol_ann()
+  miss(1, limit)
+  for end in ["09:00:10", "09:00:30", "09:00:55", "09:01:20"] {
+    miss(1, limit)
+    expect_locked_until(at(end), limit: limit)
+    Time.moment = at(end)
+  }
+}
+
+test "a lock keeps its end, whatever later checks set" {
+  enrol_ann()
+  miss(5)
+  Time.moment = at("09:00:30")
+  limit = each(Limit { misses: 100 }, Limit { longest_wait: 1s }, Limit { first_wait: 1h })
+  expect_locked_until(at("09:01:00"), "107972", limit)
+}
+
+test "each user has their own count and lock" {
+  enrol_ann()
+  timecode.enrol("bob", seed, format)
+  miss(5)
+  expect verify("bob", "881794") succeeds
+  expect_locked_until(at("09:01:00"))
+}
+
+test "a store that doesn't save answers a right code and a wrong one alike" {
+  enrol_ann()
+  answer: Store.save = each(:failed, :timed_out, :canceled, :malformed, :cut_short(:saved))
+  for code in ["000000", "881794"] {
+    Store.save.answer_next(answer)
+    expect verify("ann", code) fails :unavailable
+    for _ in 0..10 { Store.save.answer_next(:conflict) }
+    expect verify("ann", code) fails :contended
+  }
+}
+
+test "the count and the lock outlast a restart" {
+  key = Keys.random()
+  timecode.enrol_encrypted("ann", seed, key, format)
+  miss(4)
+  restart(key)
+  miss()
+  restart(key)
+  expect_locked_until(at("09:01:00"), "881794")
+}
+
+fn answer_to(code: Str, limit: Limit = Limit {}) -> Text {
+  verify("ann", code, limit: limit) catch problem { return "{problem}" }
+  "accepted"
+}
+
+test "whatever fails, guesses that are sent at once get five answers between them" {
+  enrol_ann()
+  answers = simulate(() => tasks.map_index(8, _ => answer_to("000000")))
+  later = List.filled_by(6, _ => answer_to("000000"))
+  expect (answers + later).count(answer => answer == "{Refusal.wrong}") <= 5
+  expect_locked_until(at("09:01:00"))
+}
