@@ -148,6 +148,8 @@ fn Enrolment.accept(edit self, code: Str, now: Moment, width: Size) fails Refusa
   @lockout = Lockout {}
 }
 
+internal fn Enrolment.unlock(edit self) { @lockout = Lockout {} }
+
 fn Enrolment.matches(self, step: Step, code: constant_time [u8]) -> constant_time Bool {
   claim seeds.secrets_are_equal called
 

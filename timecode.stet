@@ -10,6 +10,7 @@ import ./enrolments
 import ./lockouts
 import ./seeds
 
+pub type Count = lockouts.Count
 pub type Digits = seeds.Digits
 pub type Enrolment = enrolments.Enrolment
 pub type Format = enrolments.Format
@@ -20,6 +21,7 @@ pub type Limit = lockouts.Limit
 pub type LockingCount = lockouts.LockingCount
 pub type Refusal = enrolments.Refusal
 pub type Skew = enrolments.Skew
+pub type Status = lockouts.Status
 pub type Step = seeds.Step
 pub type StepLength = enrolments.StepLength
 pub type StorageError = enrolments.StorageError
@@ -175,6 +177,54 @@ pub fn verify(user: Str, code: Str, width: Size = 1, limit: Limit = Limit {})
     if not save(user, enrolment, revision) { continue }
     if verdict is :missed { fail Refusal.wrong }
     return
+  }
+
+  fail StoreError.contended
+}
+
+// Returns the user's count of misses, the tries that `limit` leaves them, and the end of their lock
+// if they're locked now. Its only Refusal is :not_enrolled.
+pub fn status(user: Str, limit: Limit = Limit {}) -> Status fails Refusal | StoreError
+    uses Time, Store {
+  claim never uses Store.save
+  claim succeeds == Store.load(user) returned :found(_, _)
+  claim if succeeds {
+    last Time.now returned now
+      and last Store.load(user) returned :found(was, _)
+      and was.lockout.has_status(result, now, limit)
+  }
+
+  claim if fails Refusal(reason) {
+    reason is :not_enrolled and last Store.load(user) returned :missing
+  }
+
+  claim if fails StoreError(problem) { is_store_at_fault(problem) }
+
+  (enrolment, _) = load(user) else fail Refusal.not_enrolled
+  enrolment.lockout.status(Time.now(), limit)
+}
+
+// Clears the user's count of misses and any lock. Its only Refusal is :not_enrolled.
+pub fn unlock(user: Str) fails Refusal | StoreError uses Store {
+  claim before Store.save(saved_user, next, expected) {
+    saved_user == user
+      and last Store.load(user) returned :found(was, revision)
+      and expected == revision
+      and next.lockout.is_clear()
+      and next.differs_only_in_lockout(was)
+  }
+
+  claim succeeds == Store.save returned :saved
+  claim if fails Refusal(reason) {
+    reason is :not_enrolled and last Store.load(user) returned :missing
+  }
+
+  claim if fails StoreError(problem) { is_store_at_fault(problem) }
+
+  for _ in 0..max_attempts {
+    var (enrolment, revision) = load(user) else fail Refusal.not_enrolled
+    enrolment.unlock()
+    if save(user, enrolment, revision) { return }
   }
 
   fail StoreError.contended

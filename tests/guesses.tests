@@ -1,7 +1,7 @@
 import keys { FakeKeys, Keys }
 import tasks
 import time
-import timecode { Format, Limit, Refusal, Store, Time, app_code, verify }
+import timecode { Format, Limit, Refusal, Status, Store, Time, app_code, verify }
 
 with timecode, Keys, keys.KeyChecks = FakeKeys.new()
 
@@ -23,6 +23,10 @@ fn expect_locked_until(end: Moment, code: Str = "000000", limit: Limit = Limit {
   expect verify("ann", code, limit: limit) fails Refusal.locked(end)
 }
 
+fn expect_status(misses: timecode.Count, tries_left: timecode.Count, locked_until: Moment? = none) {
+  expect timecode.status("ann") == Status { misses, tries_left, locked_until }
+}
+
 // Replaces Ann's enrolment with what a store on disk would have after a restart.
 fn restart(key: keys.Key) {
   :found(enrolment, revision) = Store.load("ann") else panic("Ann is enrolled")
@@ -33,7 +37,9 @@ fn restart(key: keys.Key) {
 test "an accepted code clears the count" {
   enrol_ann()
   miss(4)
+  expect_status(4, 1)
   expect verify("ann", "881794") succeeds
+  expect_status(0, 5)
   miss(5)
   expect_locked_until(at("09:01:00"))
 }
@@ -43,9 +49,88 @@ test "five misses keep every code out for a minute, and then the right one works
   miss(5)
   Time.moment = at("09:00:59")
   for code in ["107972", "000000", "12"] { expect_locked_until(at("09:01:00"), code) }
+  expect_status(5, 0, at("09:01:00"))
   expect Store.save.calls.size == 6
   Time.moment = at("09:01:00")
+  expect_status(5, 1)
   expect verify("ann", "107972") succeeds
+}
+
+// Misses at the very end of the lock that Ann is in.
+fn miss_again() {
+  Time.moment = timecode.status("ann").locked_until else panic("Ann is locked")
+  miss()
+}
+
+test "a guesser who never rests gets 33 tries on the first day, and then one an hour" {
+  enrol_ann()
+  miss(5)
+  for i, end in ["09:01", "09:03", "09:07", "09:15", "09:31", "10:03", "11:03", "12:03"] {
+    expect_status(5 + i, 0, at("{end}:00"))
+    miss_again()
+  }
+
+  for _ in 13..33 { miss_again() }
+  last_miss = Time.now()
+  Time.moment = at("09:00:00") + 24h - 1us
+  expect last_miss < Time.now()
+  expect_status(33, 0, at("09:03:00") + 24h)
+  for _ in 33..1000 { miss_again() }
+  expect_status(1000, 0, Time.now() + 1h)
+}
+
+test "time alone never lowers the count" {
+  enrol_ann()
+  misses = each(4, 5)
+  miss(misses)
+  Time.advance(24h * 3650)
+  expect_status(misses, 1)
+}
+
+test "a used or malformed code isn't a miss" {
+  enrol_ann()
+  verify("ann", "881794")
+  miss(4)
+  for _ in 0..10 { expect verify("ann", "881794") fails :already_used }
+  for _ in 0..10 { expect verify("ann", "12345") fails :malformed }
+  expect_status(4, 1)
+}
+
+test "unlocking clears the count and the lock, and nothing else" {
+  enrol_ann()
+  verify("ann", "107972")
+  miss(5)
+  timecode.unlock("ann")
+  expect_status(0, 5)
+  expect Store.enrolment("ann")?.skew == 1
+  expect verify("ann", "107972") fails :already_used
+}
+
+test "the help desk's calls tell a missing user from a store that's down" {
+  enrol_ann()
+  expect timecode.unlock("bob") fails :not_enrolled
+  expect timecode.status("bob") fails :not_enrolled
+  Store.is_down = true
+  expect timecode.unlock("bob") fails :unavailable
+  expect timecode.status("bob") fails :unavailable
+}
+
+test "the tries left follow the settings that status is given" {
+  enrol_ann()
+  miss(3)
+  (misses, tries_left) = each((10, 7), (4, 1), (2, 1))
+  expect timecode.status("ann", Limit { misses })
+    == Status { misses: 3, tries_left, locked_until: none }
+}
+
+test "an unlock that races with a sign-in doesn't bring its code back" {
+  enrol_ann()
+  miss(4)
+  _ = simulate(
+    only: [],
+    () => tasks.all(() => verify("ann", "881794"), () => timecode.unlock("ann")),
+  )
+  expect verify("ann", "881794") fails :already_used
 }
 
 test "a used code gets the same answer as any other during a lock, and stays used" {
@@ -108,6 +193,23 @@ test "the count and the lock outlast a restart" {
 fn answer_to(code: Str, limit: Limit = Limit {}) -> Text {
   verify("ann", code, limit: limit) catch problem { return "{problem}" }
   "accepted"
+}
+
+test "a failing store, a hundred guesses at once and a restart give a guesser just five tries" {
+  key = Keys.random()
+  timecode.enrol_encrypted("ann", seed, key, format)
+  for code in ["000000", "881794"] {
+    Store.save.answer_next(:failed)
+    expect verify("ann", code) fails :unavailable
+  }
+
+  // The package keeps nothing between calls, so each is as good as a server. test/demo.py has real
+  // ones.
+  answers = simulate(only: [], () => tasks.map_index(100, _ => answer_to("000000")))
+  expect answers.count(answer => answer == "{Refusal.wrong}") == 5
+  expect answers.count(answer => answer == "{Refusal.locked(at("09:01:00"))}") == 95
+  restart(key)
+  expect_status(5, 0, at("09:01:00"))
 }
 
 test "whatever fails, guesses that are sent at once get five answers between them" {
