@@ -49,14 +49,30 @@ pub fn start(take seed: Seed, format: Format) -> Enrolment {
 }
 
 // Prepares a new enrolment to take the place of `earlier`. Each series keeps its used steps, or
-// repeating an enrolment, now or after others, would let a code in for a second time.
+// repeating an enrolment, now or after others, would let a code in for a second time. Repeating
+// the current one keeps its misses too, so that a repeated set-up job doesn't free a guesser.
 internal fn Enrolment.take_over_from(edit self, earlier: Enrolment) {
   claim @carries_on_from(earlier)
-  claim identical(self, Enrolment { ..old self, last_step: @last_step, retired: @retired })
+  claim @has_misses_from(earlier)
+  claim identical(self, Enrolment {
+    ..old self,
+    last_step: @last_step,
+    retired: @retired,
+    lockout: @lockout,
+  })
 
+  series = @series()
+  earlier_series = earlier.series()
   @retired = earlier.retired
-  if earlier.last_step is some(last) { @retired[earlier.series()] = last }
-  @last_step = @retired.swap_remove(@series())
+  if earlier.last_step is some(last) { @retired[earlier_series] = last }
+  @last_step = @retired.swap_remove(series)
+  @lockout = if series.is_same_as(earlier_series) { earlier.lockout } else { Lockout {} }
+}
+
+fn Series.is_same_as(self, other: Series) -> Bool {
+  claim seeds.secrets_are_equal called
+
+  seeds.secrets_are_equal(@fingerprint, other.fingerprint) and @step_length == other.step_length
 }
 
 internal fn Enrolment.series(self) -> Series {
@@ -166,6 +182,10 @@ internal spec fn Enrolment.carries_on_from(self, earlier: Enrolment) -> Bool {
 
   @last_step == earlier.last_step_in(@series())
     and every series: Series { @last_step_in(series) == earlier.last_step_in(series) }
+}
+
+internal spec fn Enrolment.has_misses_from(self, earlier: Enrolment) -> Bool {
+  if @series() == earlier.series() { @lockout == earlier.lockout } else { @lockout.is_clear() }
 }
 
 internal spec fn Enrolment.has_used_nothing(self) -> Bool {

@@ -230,15 +230,17 @@ pub fn unlock(user: Str) fails Refusal | StoreError uses Store {
   fail StoreError.contended
 }
 
-// Says that `next` has no skew, and just the used steps of the revision that it's to replace.
+// Says that `next` has no skew, and just the used steps of the revision that it's to replace. It
+// has that revision's misses if it has the same codes, and otherwise none.
 spec fn starts_afresh(user: Str, next: Enrolment, expected: Revision?) -> Bool {
   next.skew == 0
     and if expected is some(revision) {
       last Store.load(user) returned :found(was, loaded)
         and loaded == revision
         and next.carries_on_from(was)
+        and next.has_misses_from(was)
     } else {
-      next.has_used_nothing()
+      next.has_used_nothing() and next.lockout.is_clear()
     }
 }
 

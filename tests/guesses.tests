@@ -96,6 +96,51 @@ test "a used or malformed code isn't a miss" {
   expect_status(4, 1)
 }
 
+test "a lock outlasts an enrolment with the same seed, but not one with another" {
+  enrol_ann()
+  miss(5)
+  timecode.enrol("ann", seed, Format { ..format, digits: 8 })
+  expect_locked_until(at("09:01:00"), "73881794")
+  expect_status(5, 0, at("09:01:00"))
+  timecode.enrol("ann", "JBSWY3DPEHPK3PXP", format)
+  expect_status(0, 5)
+  expect verify("ann", "957882") succeeds
+}
+
+test "the count is kept for the same seed, however it's spelled or stored" {
+  enrol_ann()
+  miss(3)
+  timecode.enrol_encrypted(
+    "ann",
+    each(seed, seed.lower_ascii()[..], "{seed} AAAA"[..]),
+    Keys.random(),
+    format,
+  )
+  expect_status(3, 2)
+}
+
+test "another seed, hash or step length clears the lock, and going back doesn't restore it" {
+  enrol_ann()
+  miss(5)
+  (next_seed, next_format) = each(
+    ("JBSWY3DPEHPK3PXP", format),
+    (seed, Format { hash: :sha256 }),
+    (seed, Format { ..format, step_length: 60s }),
+  )
+
+  timecode.enrol("ann", next_seed, next_format)
+  expect_status(0, 5)
+  enrol_ann()
+  expect_status(0, 5)
+}
+
+test "a repeated enrolment that races with guesses loses none of them" {
+  enrol_ann()
+  miss(3)
+  _ = simulate(only: [], () => tasks.all(() => miss(), () => enrol_ann(), () => miss()))
+  expect_status(5, 0, at("09:01:00"))
+}
+
 test "unlocking clears the count and the lock, and nothing else" {
   enrol_ann()
   verify("ann", "107972")
