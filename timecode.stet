@@ -59,9 +59,21 @@ StoreError is Shown {
   }
 }
 
-// Only a successful sign-in or enrolment of the same user causes a conflict, so this many in a row
-// suggests a faulty store, which mustn't keep a caller looping.
+// Apart from misses, only a sign-in, unlock or enrolment of the same user causes a conflict, so
+// this many in a row suggests a faulty store, which mustn't keep a caller looping.
 const max_attempts = 10
+
+// A call's attempts to save. One that was beaten by a miss is given back, or a guesser whose limit
+// is high could keep a right code out without a lock. Their own lock is what ends that.
+type Attempts { left: Int = max_attempts, misses_seen: Count = Int.max_value() }
+
+// Begins an attempt, given the count of misses that it has loaded.
+fn Attempts.begin(edit self, misses: Count) {
+  require @left > 0
+
+  if misses <= @misses_seen { @left -= 1 }
+  @misses_seen = misses
+}
 
 // Imports a user's seed, given in base32 as it is to their app, and replaces any that they had. The
 // seed can never leave memory, so use `enrol_encrypted` if your store writes to a disk or a
@@ -107,8 +119,10 @@ fn install(user: Str, seed: seeds.Seed, format: Format) fails StoreError {
   claim if fails problem { is_store_at_fault(problem) }
 
   fresh = enrolments.start(copy seed, format)
-  for _ in 0..max_attempts {
+  var attempts = Attempts {}
+  while attempts.left > 0 {
     existing = load(user)
+    attempts.begin(existing?.0.lockout.misses else 0)
     var enrolment = copy fresh
     if existing is some((earlier, _)) { enrolment.take_over_from(earlier) }
     if save(user, enrolment, existing?.1) { return }
@@ -171,8 +185,10 @@ pub fn verify(user: Str, code: Str, width: Size = 1, limit: Limit = Limit {})
   claim if fails StoreError(problem) { is_store_at_fault(problem) }
 
   now = Time.now()
-  for _ in 0..max_attempts {
+  var attempts = Attempts {}
+  while attempts.left > 0 {
     var (enrolment, revision) = load(user) else fail Refusal.not_enrolled
+    attempts.begin(enrolment.lockout.misses)
     verdict = enrolment.check(code, now, width, limit)
     if not save(user, enrolment, revision) { continue }
     if verdict is :missed { fail Refusal.wrong }
@@ -221,8 +237,10 @@ pub fn unlock(user: Str) fails Refusal | StoreError uses Store {
 
   claim if fails StoreError(problem) { is_store_at_fault(problem) }
 
-  for _ in 0..max_attempts {
+  var attempts = Attempts {}
+  while attempts.left > 0 {
     var (enrolment, revision) = load(user) else fail Refusal.not_enrolled
+    attempts.begin(enrolment.lockout.misses)
     enrolment.unlock()
     if save(user, enrolment, revision) { return }
   }
@@ -253,7 +271,9 @@ spec fn is_store_at_fault(problem: StoreError) -> Bool {
         }
     }
     :contended => {
-      Store.save.calls.size == 10
+      Store.save.calls.size >= 10
+        and (Store.save.calls.size == 10
+          or any Store.load(_) returned :found(was, _) { was.lockout.misses > 0 })
         and every Store.save(_, _, _) returned answer { answer is :conflict }
     }
   }

@@ -264,3 +264,54 @@ test "whatever fails, guesses that are sent at once get five answers between the
   expect (answers + later).count(answer => answer == "{Refusal.wrong}") <= 5
   expect_locked_until(at("09:01:00"))
 }
+
+test "a limit that's higher than the number of retries is still used up exactly" {
+  limit = Limit { misses: 25 }
+  enrol_ann()
+  answers = simulate(only: [], () => tasks.map_index(30, _ => answer_to("000000", limit)))
+  expect answers.count(answer => answer == "{Refusal.wrong}") == 25
+  expect answers.count(answer => answer == "{Refusal.locked(at("09:01:00"))}") == 5
+}
+
+// Lets a guesser's miss in just ahead of each save, until Ann has this many.
+type RacedStore { misses: Int }
+
+RacedStore is Store {
+  forward load
+
+  fn save(
+    self,
+    user: Str,
+    take enrolment: timecode.Enrolment,
+    expected: timecode.Revision?,
+  ) -> Store.save {
+    status = timecode.status("ann") catch _ { return :failed }
+    if status.misses < @misses { _ = answer_to("000000", Limit { misses: 100 }) }
+    Store.save(user, enrolment, expected)
+  }
+}
+
+test "misses that don't lock Ann can't keep out her code, an unlock or an enrolment" {
+  enrol_ann()
+  call = each("verify", "unlock", "enrol")
+  with Store = RacedStore { misses: 30 } {
+    match call {
+      "verify" => verify("ann", "881794")
+      "unlock" => timecode.unlock("ann")
+      else => timecode.enrol("ann", "JBSWY3DPEHPK3PXP")
+    }
+  }
+
+  expect Store.save.calls.size == 1 + 30 * 2 + 1
+  expect_status(0, 5)
+}
+
+test "ten conflicts that no miss explains still end a call" {
+  enrol_ann()
+  miss(3)
+  for _ in 0..30 { Store.save.answer_next(:conflict) }
+  expect verify("ann", "881794") fails :contended
+  expect timecode.unlock("ann") fails :contended
+  expect enrol_ann() fails :contended
+  expect Store.save.calls.size == 4 + 30
+}
