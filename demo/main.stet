@@ -2,6 +2,8 @@
 //
 //     demo enrol USER      (reads the seed from standard input)
 //     demo verify USER CODE
+//     demo status USER
+//     demo unlock USER
 //
 // The seeds are encrypted with the key in the environment variable STORAGE_KEY.
 
@@ -62,20 +64,30 @@ fn main() -> u8 {
   storage_key = Keys.get("STORAGE_KEY") else return io.report(2, "STORAGE_KEY isn't set")
   io.make_private_folders("enrolments")
   with Time = SystemTime {}, Store = FileStore { folder: "enrolments", storage_key } {
-    match Env.args() {
-      ["enrol", user] => {
-        timecode.enrol_encrypted(user, io.read_stdin().utf8_lossy().trim(), storage_key)
-        Console.print("enrolled")
-      }
-      ["verify", user, code] => {
-        timecode.verify(user, code) catch timecode.Refusal(reason) {
-          return io.report(1, "refused: {reason}")
-        }
+    run_command(storage_key) catch timecode.Refusal(reason) { io.report(1, "refused: {reason}") }
+  }
+}
 
-        Console.print("accepted")
-      }
-      else => return io.report(2, "usage: demo enrol USER, or demo verify USER CODE")
+fn run_command(storage_key: keys.Key) -> u8 {
+  match Env.args() {
+    ["enrol", user] => {
+      timecode.enrol_encrypted(user, io.read_stdin().utf8_lossy().trim(), storage_key)
+      Console.print("enrolled")
     }
+    ["verify", user, code] => {
+      timecode.verify(user, code)
+      Console.print("accepted")
+    }
+    ["status", user] => {
+      status = timecode.status(user)
+      lock = if status.locked_until is some(end) { "locked until {end}" } else { "not locked" }
+      Console.print("misses: {status.misses}, tries left: {status.tries_left}, {lock}")
+    }
+    ["unlock", user] => {
+      timecode.unlock(user)
+      Console.print("unlocked")
+    }
+    else => return io.report(2, "usage: demo enrol|status|unlock USER, or demo verify USER CODE")
   }
 
   0

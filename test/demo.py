@@ -11,11 +11,14 @@ import tempfile
 import time
 from concurrent.futures import ThreadPoolExecutor, wait
 from contextlib import contextmanager
+from datetime import datetime
 from pathlib import Path
 
 SEED = b"12345678901234567890"
 USED = "refused: the code, or a later one, has already been used"
 WRONG = "refused: the code is wrong or has expired"
+UNAVAILABLE = "error: the store of enrolments failed or didn't answer"
+NO_MISSES = "misses: 0, tries left: 5, not locked"
 
 # Files with the first version's enrolments of SEED, under this test's storage key. Services have
 # such rows on disk, so never regenerate these. If the format changes, add rows beside them.
@@ -40,6 +43,14 @@ ROW_WITH_RETIRED_SEED = (
     "735150637258666c574276413631686c547958394b4338324c5a38333775786a3966657370722d6f76356276"
     "6f36345674486b58345356307239566558556c716c7034546a373743616f55c02ea96282b1cef7fe1b80c3c9"
     "015820850a971268fd7cb4f901a80c4d0a253a213ffa8f6a2a2de38f47d409de9447891b942f9303"
+)
+
+# A row of the third version, with five misses and their lock.
+ROW_WITH_MISSES = (
+    "138b4f8c9730ae22879221f428af4392b6b1cee9ec1df182241f22481ea7b36d6e7b640605e000061b80c3c9"
+    "0182214f14b958524265676971565950466a344638644341484172365747357973526675394b636b4d6c4a50"
+    "7877334979466e6834374b48395475357745474b32494846727a6937766d645a54777166596a5a52544c466f"
+    "3041c02ea960"
 )
 
 
@@ -98,6 +109,7 @@ with tempfile.TemporaryDirectory() as folder:
     # What an earlier version wrote still has its seed, format, skew and used step.
     for user, row in FIRST_VERSION_ROWS.items():
         Path(folder, "enrolments", user).write_bytes(bytes.fromhex(row))
+        assert run("status", user) == (0, NO_MISSES)
     for user, code, expected in [
         ("bo", code_for(current_step()), (0, "accepted")),
         ("Zoë B", code_for(19_999_994, 8, "sha1"), (1, USED)),
@@ -109,8 +121,13 @@ with tempfile.TemporaryDirectory() as folder:
 
     # It also still recognizes the seeds that it used to have.
     Path(folder, "enrolments/cy").write_bytes(bytes.fromhex(ROW_WITH_RETIRED_SEED))
+    assert run("status", "cy") == (0, NO_MISSES)
     assert run("enrol", "cy", stdin=seed_text) == (0, "enrolled")
     assert run("verify", "cy", code_for(59_977_620)) == (1, USED)
+
+    # And it still has its misses.
+    Path(folder, "enrolments/ed").write_bytes(bytes.fromhex(ROW_WITH_MISSES))
+    assert run("status", "ed")[1].startswith("misses: 5,")
 
     # Whatever happens to a user's row, no two of their saves have the same revision.
     for number, events in enumerate(itertools.product(["enrol", "sign in", "delete"], repeat=3)):
@@ -139,3 +156,34 @@ with tempfile.TemporaryDirectory() as folder:
         new_row.replace(row)
     assert racer.result() == (1, WRONG), racer.result()
     assert run("verify", "di", code_for(current_step() + 1)) == (1, WRONG)
+
+    # While nothing can be saved, a wrong code and a right one get the same answer.
+    assert run("enrol", "flo", stdin=seed_text) == (0, "enrolled")
+    nearby = {code_for(current_step() + offset) for offset in range(-1, 9)}
+    guess = next(code for n in itertools.count() if (code := f"{n:06}") not in nearby)
+    with ThreadPoolExecutor(2) as pool, store_locked():
+        codes = [guess, code_for(current_step())]
+        wrong, right = pool.map(lambda code: run("verify", "flo", code), codes)
+    assert wrong == right and wrong[0] == 1 and wrong[1].endswith(UNAVAILABLE), (wrong, right)
+    assert run("status", "flo") == (0, NO_MISSES)
+
+    # A hundred processes that guess at once get five tries between them.
+    began = time.time()
+    with ThreadPoolExecutor(100) as pool, store_locked():
+        racers = [pool.submit(run, "verify", "flo", guess) for _ in range(100)]
+        wait(racers, timeout=1)
+    status, end = run("status", "flo")[1].split(" until ")
+    assert status == "misses: 5, tries left: 0, locked", status
+    locked_at = datetime.fromisoformat(end.replace("Z", "+00:00")).timestamp() - 60
+    assert began <= locked_at <= time.time(), end
+    locked = (1, f"refused: the user is locked until {end}, after too many wrong codes")
+    outcomes = sorted(racer.result() for racer in racers)
+    assert outcomes == [(1, WRONG)] * 5 + [locked] * 95, outcomes
+
+    # The help desk can let her in again.
+    assert run("verify", "flo", code_for(current_step())) == locked
+    assert run("unlock", "flo") == (0, "unlocked")
+    assert run("status", "flo") == (0, NO_MISSES)
+    assert run("verify", "flo", code_for(current_step())) == (0, "accepted")
+    for command in ["status", "unlock"]:
+        assert run(command, "bob") == (1, "refused: the user isn't enrolled")
