@@ -315,3 +315,85 @@ test "ten conflicts that no miss explains still end a call" {
   expect enrol_ann() fails :contended
   expect Store.save.calls.size == 4 + 30
 }
+
+type Misses = Int where 1 <= it <= 4
+type Seconds = Int where 1 <= it <= 90
+type Shift = Int where -30 <= it <= 90
+data Settings { misses: Misses, first_wait: Seconds, longest_wait: Seconds }
+type Guess = right | wrong | malformed
+type Event = check(Guess, Settings) | move_clock(Shift) | end_lock | unlock | enrol(Bool) | restart
+type Events = List<Event> where it.size <= 40
+
+// The ticket's rules for one seed. Ann's clock is exact, and 000000 is never right in these hours.
+data Model { misses: Size = 0, lock_end: Moment? = none }
+
+fn Model.locked_until(self) -> Moment? {
+  if Time.now() < try @lock_end { @lock_end } else { none }
+}
+
+fn Model.miss(edit self, settings: Settings) {
+  @misses += 1
+  if @misses < settings.misses { return }
+  seconds = settings.first_wait * Int(2).pow(@misses - settings.misses)
+  @lock_end = Time.now() + 1s * min(seconds, settings.longest_wait)
+}
+
+test "checks, unlocks, enrolments and restarts agree with a model of the ticket" (events: Events) {
+  key = Keys.random()
+  var model = Model {}, current = seed, used = List<(Str, Int)>()
+  timecode.enrol_encrypted("ann", current, key, format)
+  for event in events {
+    match event {
+      :check(guess, settings) => {
+        step = Time.now().seconds() / 30
+        code: Text = match guess {
+          :right => app_code(current, Time.now(), format)
+          :wrong => "000000"
+          :malformed => "12"
+        }
+
+        limit = Limit {
+          misses: settings.misses,
+          first_wait: 1s * settings.first_wait,
+          longest_wait: 1s * settings.longest_wait,
+        }
+
+        if model.locked_until() is some(end) {
+          expect_locked_until(end, code, limit)
+        } else if guess is :malformed {
+          expect verify("ann", code, limit: limit) fails :malformed
+        } else if guess is :wrong {
+          miss(1, limit)
+          model.miss(settings)
+        } else if used.any(((earlier, last)) => earlier == current and last >= step) {
+          expect verify("ann", code, limit: limit) fails :already_used
+        } else {
+          expect verify("ann", code, limit: limit) succeeds
+          used.push((current, step))
+          model = Model {}
+        }
+      }
+      :move_clock(seconds) => Time.advance(1s * seconds)
+      :end_lock => if model.locked_until() is some(end) { Time.moment = end }
+      :unlock => {
+        timecode.unlock("ann")
+        model = Model {}
+      }
+      :enrol(is_other) => {
+        next = if is_other { "JBSWY3DPEHPK3PXP" } else { seed }
+        timecode.enrol_encrypted("ann", next, key, format)
+        if next != current { model = Model {} }
+        current = next
+      }
+      :restart => restart(key)
+    }
+
+    locked_until = model.locked_until()
+    expect_status(
+      model.misses,
+      if locked_until is none { max(5 - model.misses, 1) } else { 0 },
+      locked_until,
+    )
+    expect Store.enrolment("ann")?.skew == 0
+  }
+}
