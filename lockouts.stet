@@ -42,9 +42,16 @@ fn Limit.wait(self, doublings: Count) -> Wait {
   claim result.micros() == @wait_micros(doublings)
 
   var wait = @first_wait
-  for _ in 0..doublings {
+  for done in 0..doublings {
+    invariant wait.micros() == @first_wait.micros() * Int(2).power(done)
+
     // This is reached within 45 passes, however high the count is.
-    if wait * 2 >= @longest_wait { return @longest_wait }
+    if wait * 2 >= @longest_wait {
+      proof power_of_sum(2, done + 1, doublings - done - 1)
+      prove Int(2).power(doublings) >= 2 * Int(2).power(done)
+      return @longest_wait
+    }
+
     wait *= 2
   }
 

@@ -75,6 +75,15 @@ fn Attempts.begin(edit self, misses: Count) {
   @misses_seen = misses
 }
 
+spec fn Attempts.were_all_conflicts(self) -> Bool {
+  counted = max_attempts - @left
+  @left >= 0
+    and Store.save.calls.size >= counted
+    and (Store.save.calls.size == counted
+      or any Store.load(_) returned :found(was, _) { was.lockout.misses > 0 })
+    and every Store.save(_, _, _) returned answer { answer is :conflict }
+}
+
 // Imports a user's seed, given in base32 as it is to their app, and replaces any that they had. The
 // seed can never leave memory, so use `enrol_encrypted` if your store writes to a disk or a
 // database.
@@ -121,6 +130,9 @@ fn install(user: Str, seed: seeds.Seed, format: Format) fails StoreError {
   fresh = enrolments.start(copy seed, format)
   var attempts = Attempts {}
   while attempts.left > 0 {
+    decreases (attempts.left, Int.max_value() - attempts.misses_seen)
+    invariant attempts.were_all_conflicts()
+
     existing = load(user)
     attempts.begin(existing?.0.lockout.misses else 0)
     var enrolment = copy fresh
@@ -187,6 +199,9 @@ pub fn verify(user: Str, code: Str, width: Size = 1, limit: Limit = Limit {})
   now = Time.now()
   var attempts = Attempts {}
   while attempts.left > 0 {
+    decreases (attempts.left, Int.max_value() - attempts.misses_seen)
+    invariant attempts.were_all_conflicts()
+
     var (enrolment, revision) = load(user) else fail Refusal.not_enrolled
     attempts.begin(enrolment.lockout.misses)
     verdict = enrolment.check(code, now, width, limit)
@@ -239,6 +254,9 @@ pub fn unlock(user: Str) fails Refusal | StoreError uses Store {
 
   var attempts = Attempts {}
   while attempts.left > 0 {
+    decreases (attempts.left, Int.max_value() - attempts.misses_seen)
+    invariant attempts.were_all_conflicts()
+
     var (enrolment, revision) = load(user) else fail Refusal.not_enrolled
     attempts.begin(enrolment.lockout.misses)
     enrolment.unlock()
