@@ -86,6 +86,8 @@ internal spec fn Lockout.is_one_miss_after(self, was: Lockout, now: Moment, limi
 spec fn Limit.wait_micros(self, doublings: Int) -> Int {
   require doublings >= 0
 
+  claim result >= min(@first_wait, @longest_wait).micros()
+
   min(@first_wait.micros() * Int(2).power(doublings), @longest_wait.micros())
 }
 

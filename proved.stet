@@ -1,12 +1,12 @@
 // The harms that must never happen, stated over several calls. It's only here for its proofs.
 
 import keys
-import ./enrolments { Enrolment, Format }
+import ./enrolments { Enrolment, Format, Refusal }
 import ./lockouts { Limit }
 import ./seeds { Seed, Step }
 
 pub data Attempt { code: Text, now: Moment, width: Size, limit: Limit }
-pub type Event = attempt(Attempt) | enrolment(Seed, Format)
+pub type Event = attempt(Attempt) | enrolment(Seed, Format) | unlock
 
 fn is_accepted(edit user: Enrolment, attempt: Attempt) -> Bool {
   verdict = user.check(attempt.code, attempt.now, attempt.width, attempt.limit) catch _ {
@@ -44,8 +44,8 @@ pub fn accepted_steps(edit user: Enrolment, attempts: [Attempt]) -> List<Int> {
   steps
 }
 
-// Whatever a user is enrolled with in between, a used step is still used whenever they have the
-// same codes again.
+// Whatever misses, unlocks and enrolments come in between, a used step is still used whenever the
+// user has the same codes again.
 pub fn after_events(was: Enrolment, events: [Event], step: Step) -> Enrolment {
   claim if was.has_used(step) and result.has_same_codes(was) { result.has_used(step) }
 
@@ -70,7 +70,77 @@ pub fn after_events(was: Enrolment, events: [Event], step: Step) -> Enrolment {
         prove if was.has_used(step) { next.has_used_in(series, step) }
         user = next
       }
+      :unlock => user.unlock()
     }
+  }
+
+  user
+}
+
+// Returns the times at which a guesser learned whether a code was right, up to their first right
+// one. Once they've had the limit's number of answers, each further one costs them a wait.
+pub fn answered_guesses(
+  edit user: Enrolment,
+  guesses: [(Text, Moment)],
+  width: Size,
+  limit: Limit,
+) -> List<Moment> {
+  claim every i in limit.misses..result.size {
+    result[i].micros() >= after_wait(result[i - 1], limit)
+  }
+
+  var times = List<Moment>()
+  for (code, now) in guesses {
+    invariant user.lockout.misses >= times.size
+    invariant if times.size >= limit.misses {
+      user.lockout.end is some(end) and end.micros() >= after_wait(times[times.size - 1], limit)
+    }
+
+    invariant every i in limit.misses..times.size {
+      times[i].micros() >= after_wait(times[i - 1], limit)
+    }
+
+    verdict = user.check(code, now, width, limit) catch _ { continue }
+    times.push(now)
+    if verdict is :accepted { break }
+  }
+
+  times
+}
+
+spec fn after_wait(time: Moment, limit: Limit) -> Int {
+  min(time.micros() + min(limit.first_wait, limit.longest_wait).micros(), lockouts.end_of_time)
+}
+
+// A locked user's answer is the lock's end, whatever the code and the settings, and they're left as
+// they were.
+pub fn refusal_while_locked(edit user: Enrolment, attempt: Attempt) -> Refusal? {
+  proved require user.lockout.is_locked(attempt.now)
+
+  claim result is some(:locked(end)) and end == old user.lockout.end
+  claim identical(user, old user)
+
+  _ = user.check(attempt.code, attempt.now, attempt.width, attempt.limit) catch reason {
+    return reason
+  }
+
+  none
+}
+
+// A guesser who doesn't get in can only delay the user, and by no more than the longest wait.
+pub fn after_guesses(was: Enrolment, guesses: [Attempt], free_at: Moment) -> Enrolment? {
+  proved require not was.lockout.is_locked(free_at)
+  proved require every guess in guesses { guess.now + guess.limit.longest_wait <= free_at }
+
+  claim if result is some(user) {
+    user.differs_only_in_lockout(was) and not user.lockout.is_locked(free_at)
+  }
+
+  var user = copy was
+  for guess in guesses {
+    invariant user.differs_only_in_lockout(was) and not user.lockout.is_locked(free_at)
+
+    if is_accepted(edit user, guess) { return none }
   }
 
   user
