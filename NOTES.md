@@ -49,8 +49,8 @@ None.
 - Steps count from the start of 1970, and there are none before it.
 - If the store fails or times out, the code isn't accepted, though it may have been used up or
   counted as a miss.
-- A call gives up with `:contended` after 10 conflicts in a row. A conflict isn't counted if the
-  user's count of misses has risen since, or a guesser could keep a right code out without a lock.
+- A call gives up with `:contended` at its 10th conflict in a row. An earlier one isn't counted if
+  the user's misses turn out to have risen, or a guesser could keep a right code out without a lock.
 - Enrolling reads the earlier enrolment first. So if the store can't load one, as when its storage
   key is lost, that row has to be deleted before the user can enrol again. Their used steps go with
   it, so they need a new seed.

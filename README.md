@@ -1,10 +1,11 @@
 # timecode
 
 A Stet package that verifies an authenticator app's time-based codes (RFC 6238). It checks a code
-against the steps around the user's own clock, learns how far that clock has drifted, and never
-accepts a code twice. A seed is imported once, and no call gives it back.
+against the steps around the user's own clock, learns how far that clock has drifted, never
+accepts a code twice, and limits wrong guesses. A seed is imported once, and no call gives it back.
 
-Add it with `stet add PATH/TO/THIS/FOLDER auth/timecode`. You provide two ports, a clock and a store:
+Add it with `stet add PATH/TO/THIS/FOLDER auth/timecode`. You provide two ports, a clock and a
+store:
 
 ```stet
 import auth/timecode { Enrolment, Format, Revision, Store, Time }
@@ -26,7 +27,8 @@ MemoryStore is Store {
     :found(copy enrolment, revision)
   }
 
-  // Comparing the revision and saving have to be one step, or a code could be accepted twice.
+  // Comparing the revision and saving have to be one step, or a code could be accepted twice,
+  // and a guesser could have extra tries.
   fn save(edit self, user: Str, take enrolment: Enrolment, expected: Revision?) -> Store.save {
     if @rows.get(user)?.1 != expected { return :conflict }
     @latest += 1
@@ -49,13 +51,12 @@ fn main() {
 }
 ```
 
-**Limit each user's wrong guesses yourself.** The package doesn't count them, and six digits can be
-guessed.
-
 | Call | What it does |
 |-|-|
 | `enrol(user, seed, format)` | Imports a base32 seed, in place of any that the user had. It stays sealed in memory. |
-| `verify(user, code, width)` | Returns if the code is accepted. Otherwise it fails with a `Refusal` (`:not_enrolled`, `:malformed`, `:wrong` or `:already_used`) or a `StoreError`. |
+| `verify(user, code, width, limit)` | Returns if the code is accepted. Otherwise it fails with a `Refusal` (`:not_enrolled`, `:malformed`, `:wrong`, `:already_used` or `:locked(end)`) or a `StoreError`. |
+| `status(user, limit)` | Returns the user's `misses`, their `tries_left`, and `locked_until` if they're locked now. It changes nothing. |
+| `unlock(user)` | Clears the user's count of misses and any lock, and nothing else. |
 | `enrol_encrypted(user, seed, key, format)` | Enrols a user for a store that outlives the program. |
 | `enrolment.to_bytes()`, `from_bytes(bytes, user, key)` | Let such a store write and read an enrolment. |
 
@@ -65,19 +66,40 @@ guessed.
 | `format.step_length` | `30s` | Any positive Duration |
 | `format.hash` | `:sha256` | `:sha256` or `:sha1`. **Many apps only use SHA-1,** whatever they're told. |
 | `width` | 1 | The steps allowed on each side of the user's skew. Each one costs an HMAC, and helps a guesser. |
+| `limit.misses` | 5 | The count of misses that locks a user, which is 1 or more |
+| `limit.first_wait` | `1m` | The first lock's length, which is positive and at most 365 days |
+| `limit.longest_wait` | `1h` | The same range. No lock is longer, even the first. |
 
 The skew starts at 0, and stays within 10 steps either way (`max_skew`).
 
+## Wrong guesses
+A check that's refused as `:wrong` is a miss. A malformed or already used code isn't. The fifth miss
+locks the user for a minute, and each further one for twice as long, up to an hour. To change that,
+pass a limit, as in `verify(user, code, limit: timecode.Limit { misses: 3, first_wait: 10s })`.
+
+Until the lock's end, every check is refused as `:locked(end)` and changes nothing, whatever its
+code and settings. So anyone who can submit codes for a user can keep them locked out. Ask for their
+password first.
+
+The count and the lock are cleared by an accepted code, by `unlock`, and by enrolling another seed,
+hash or step length. Time doesn't lower the count, and nor does enrolling the same seed again.
+`tries_left` is 0 during a lock, and otherwise the number of further misses that would start one.
+`status` and `unlock` refuse an unknown user as `:not_enrolled`.
+
+Each miss is saved with the enrolment before it's answered. If it can't be, the check fails with a
+`StoreError`, just as a right code would.
+
 ## Keeping enrolments on disk
 A sealed seed can't be written anywhere, so a store that uses files or a database needs
-`enrol_encrypted`, which encrypts the seed with one of your `keys.Key`s as it's imported. Whoever has
-both that key and the stored bytes can decrypt the seed. To use it, put `may use keys` below the
+`enrol_encrypted`, which encrypts the seed with one of your `keys.Key`s as it's imported. Whoever
+has both that key and the stored bytes can decrypt the seed. To use it, put `may use keys` below the
 package's entry in your package.stet. The rest of the package needs no grants.
 
 An enrolment also has a fingerprint and the last used step of each earlier seed that the user signed
 in with, which take about 50 bytes a seed. Those aren't encrypted, and nothing in the bytes but the
-seed is protected from being changed. The package's first version can't read what this one writes,
-so servers that share a store have to be upgraded together.
+seed is protected from being changed, including the count of misses and the lock. What earlier
+versions wrote is read as having no misses. They can't read what this one writes, so servers that
+share a store have to be upgraded together.
 
 demo/main.stet is a command with such a store. With an app that has the same seed and uses SHA-256:
 
@@ -85,6 +107,8 @@ demo/main.stet is a command with such a store. With an app that has the same see
     export STORAGE_KEY=$(head -c 32 /dev/urandom | base64)
     echo JBSWY3DPEHPK3PXP | ./demo enrol ann
     ./demo verify ann 123456
+    ./demo status ann
+    ./demo unlock ann
 
 ## Testing your own code
 `with timecode` gives a test a fake clock and store, and `app_code` plays the user's app.
@@ -102,15 +126,27 @@ test "a code only works once" with timecode {
 A test can also set `Time.moment` and `Store.is_down`, and read `Store.enrolment("ann")?.skew`.
 
 ## What's proved
-- `verify` succeeds exactly when the store says that it has saved an acceptance of the code, and it
-  only asks to save one over the revision that it judged. So a refusal changes nothing.
+- `verify` succeeds exactly when the store says that it has saved an acceptance of the code, and
+  answers `:wrong` exactly when it says that it has saved the miss. It only asks to save one of
+  those, over the revision that it judged. So any other refusal changes nothing, and a store that
+  doesn't save gets neither answer.
 - An accepted code is the seed's code for a step in the window around the learned skew, and that
   step is later than the last accepted one. The code that was last accepted is refused, whatever the
   clock says.
-- A right code in the window gets in, unless it's also the code of a used step or the store is at
-  fault. `:unavailable` means that the store failed or didn't answer properly, and `:contended` that
-  it reported 10 conflicts in a row. Each `Refusal` gives a true reason. `verify` doesn't panic
-  unless your clock or store does.
+- A right code in the window gets in, unless it's also the code of a used step, the user is locked
+  or the store doesn't save it. `:unavailable` means that the store failed or didn't answer
+  properly, and `:contended` that it reported at least 10 conflicts in a row. Each `Refusal` gives a
+  true reason. `verify` doesn't panic unless your clock or store does.
+- A miss adds one to the count. At the limit or above, it locks the user for the first wait, doubled
+  for each miss beyond the limit and cut to the longest wait. It changes nothing else. A success
+  clears the count and the lock. (A count stops at the largest Int, and a lock at the last Moment.)
+- During a lock, no code is compared or accepted, and each is refused with the lock's end.
+- In any run of checks with one limit, up to the first success, each guess that's answered beyond
+  the limit's count comes at least the shorter of the two waits after the one before. Such a run
+  leaves the skew and the used steps alone, and its locks are over by the longest wait after its
+  last check.
+- `status` saves nothing, and reports the count, tries and lock of the enrolment that it loaded.
+  `unlock` only saves that enrolment with its count and lock cleared, over the same revision.
 - Each success moves the skew one step toward where the code landed, unless it's already there or at
   `max_skew`.
 - A code has exactly the configured number of digits. They're the last digits, with leading zeros,
@@ -118,10 +154,11 @@ A test can also set `Time.moment` and `Store.is_down`, and read `Store.enrolment
 - Enrolling saves only for the given user, in the given format. It starts with no skew, and with
   just the used steps that the user has had with the same step length and fingerprint, which is an
   HMAC under the seed. So a used step is still used whenever the same seed, hash and step length
-  come back, whatever was enrolled in between. Getting the seed from the caller's base32 is only
-  tested.
-- If `from_bytes` reads what `to_bytes` wrote, the skew, the format and the used steps, including
-  earlier seeds', are as they were. That the seed is too is only tested.
+  come back, whatever was enrolled in between. It keeps the count and the lock if the step length
+  and fingerprint are the user's current ones, and otherwise clears them. Getting the seed from the
+  caller's base32 is only tested.
+- If `from_bytes` reads what `to_bytes` wrote, the skew, the format, the count, the lock and the
+  used steps, including earlier seeds', are as they were. That the seed is too is only tested.
 - Comparing a code with a right one calls a function that the compiler doesn't let branch on their
   bytes. That's about the source, and only that comparison. No test measures timing.
 
@@ -135,7 +172,10 @@ an enrolment's fields.
 ## What's only tested
 - That the codes are those of the examples in RFC 4226 and RFC 6238, that sha1.stet is HMAC-SHA-1,
   and that seeds are read as apps read them.
-- That callers who race, or meet a failing store, get a code accepted at most once.
+- That callers who race, or meet a failing store, get a code accepted at most once, and no more
+  guesses than the limit allows.
+- That other callers' misses don't make a call fail as `:contended`.
+- The default limit.
 - That a seed is stored only as ciphertext, comes back whole, and can't be read for another user or
   with another key. So a used code stays used if its seed is enrolled again after a restart.
 - That different seeds have different fingerprints, so that a new one starts afresh.
