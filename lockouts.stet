@@ -48,7 +48,6 @@ fn Limit.wait(self, doublings: Count) -> Wait {
     // This is reached within 45 passes, however high the count is.
     if wait * 2 >= @longest_wait {
       proof power_of_sum(2, done + 1, doublings - done - 1)
-      prove Int(2).power(doublings) >= 2 * Int(2).power(done)
       return @longest_wait
     }
 

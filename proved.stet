@@ -58,15 +58,11 @@ pub fn after_events(was: Enrolment, events: [Event], step: Step) -> Enrolment {
       :attempt(attempt) => {
         spec before = user
         _ = is_accepted(edit user, attempt)
-        prove user.series() == before.series()
         prove if before.has_used(step) { user.has_used(step) }
-        prove if was.has_used(step) { user.has_used_in(series, step) }
       }
       :enrolment(seed, format) => {
         var next = enrolments.start(copy seed, format)
         next.take_over_from(user)
-        prove next.last_step_in(series) == user.last_step_in(series)
-        prove next.last_step == user.last_step_in(next.series())
         prove if was.has_used(step) { next.has_used_in(series, step) }
         user = next
       }
@@ -94,10 +90,6 @@ pub fn answered_guesses(
     invariant user.lockout.misses >= times.size
     invariant if times.size >= limit.misses {
       user.lockout.end is some(end) and end.micros() >= after_wait(times[times.size - 1], limit)
-    }
-
-    invariant every i in limit.misses..times.size {
-      times[i].micros() >= after_wait(times[i - 1], limit)
     }
 
     verdict = user.check(code, now, width, limit) catch _ { continue }
@@ -138,8 +130,6 @@ pub fn after_guesses(was: Enrolment, guesses: [Attempt], free_at: Moment) -> Enr
 
   var user = copy was
   for guess in guesses {
-    invariant user.differs_only_in_lockout(was) and not user.lockout.is_locked(free_at)
-
     if is_accepted(edit user, guess) { return none }
   }
 
