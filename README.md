@@ -142,9 +142,9 @@ A test can also set `Time.moment` and `Store.is_down`, and read `Store.enrolment
   clears the count and the lock. (A count stops at the largest Int, and a lock at the last Moment.)
 - During a lock, no code is compared or accepted, and each is refused with the lock's end.
 - In any run of checks with one limit, up to the first success, each guess that's answered beyond
-  the limit's count comes at least the shorter of the two waits after the one before. Such a run
-  leaves the skew and the used steps alone, and its locks are over by the longest wait after its
-  last check.
+  the limit's count comes at least the shorter of the two waits after the one before. A run with no
+  success leaves the skew and the used steps alone, and any lock that it starts is over by the
+  longest wait after its latest check.
 - `status` saves nothing, and reports the count, tries and lock of the enrolment that it loaded.
   `unlock` only saves that enrolment with its count and lock cleared, over the same revision.
 - Each success moves the skew one step toward where the code landed, unless it's already there or at
