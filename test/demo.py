@@ -6,6 +6,8 @@ import fcntl
 import hmac
 import itertools
 import os
+import resource
+import signal
 import subprocess
 import tempfile
 import time
@@ -65,14 +67,25 @@ def current_step(seconds=30):
     return int(time.time()) // seconds
 
 
+def forbid_writing():
+    signal.signal(signal.SIGXFSZ, signal.SIG_IGN)
+    resource.setrlimit(resource.RLIMIT_FSIZE, (0, 0))
+
+
 with tempfile.TemporaryDirectory() as folder:
     demo = f"{folder}/demo"
     subprocess.run(["stet", "build", "demo/main.stet", "-o", demo], check=True)
 
-    def run(*args, stdin="", key="a storage key that's only for this test"):
+    def run(*args, stdin="", key="a storage key that's only for this test", **options):
         env = {**os.environ, "STORAGE_KEY": key}
         done = subprocess.run(
-            [demo, *args], input=stdin, cwd=folder, env=env, capture_output=True, text=True
+            [demo, *args],
+            input=stdin,
+            cwd=folder,
+            env=env,
+            capture_output=True,
+            text=True,
+            **options,
         )
         return done.returncode, (done.stdout + done.stderr).strip()
 
@@ -161,9 +174,8 @@ with tempfile.TemporaryDirectory() as folder:
     assert run("enrol", "flo", stdin=seed_text) == (0, "enrolled")
     nearby = {code_for(current_step() + offset) for offset in range(-1, 9)}
     guess = next(code for n in itertools.count() if (code := f"{n:06}") not in nearby)
-    with ThreadPoolExecutor(2) as pool, store_locked():
-        codes = [guess, code_for(current_step())]
-        wrong, right = pool.map(lambda code: run("verify", "flo", code), codes)
+    wrong = run("verify", "flo", guess, preexec_fn=forbid_writing)
+    right = run("verify", "flo", code_for(current_step()), preexec_fn=forbid_writing)
     assert wrong == right and wrong[0] == 1 and wrong[1].endswith(UNAVAILABLE), (wrong, right)
     assert run("status", "flo") == (0, NO_MISSES)
 
