@@ -1,11 +1,14 @@
 # Notes
 
 ## Open questions
-None.
+- Should a removal forget the user's used steps too? The ticket on removal says that enrolling them
+  later, with any seed, works as for a new user. But with the same seed, hash and step length, that
+  would let a used code in again, against rule 1. So those steps stay used, and a removed user's row
+  stays in the store, with a fingerprint of each seed that they signed in with.
 
 ## Rules that must always hold
 1. Nobody signs in with a code that I've already used, or an older one, even at the same moment as
-   me, through another server, or after I've re-enrolled.
+   me, through another server, or after I've re-enrolled, with or without a removal in between.
 2. A code lets me in only if it's my seed's code for a step in the window around my learned skew,
    and an unused one from that window does let me in, unless I'm locked.
 3. My skew moves by at most one step for each sign-in, never passes the bound, and isn't moved by
@@ -22,13 +25,17 @@ None.
 10. While I'm locked, no code gets in and no answer shows whether it was right. When the lock ends,
     my right, unused code works.
 11. Misses, locks and unlocking never move my skew or let a used code in again.
+12. Once my authenticator is removed, no code signs me in until I'm enrolled again.
+13. Nothing but an enrolment undoes a removal, not even a check or an unlock that was already under
+    way.
+14. A removal leaves no copy of my seed in the store, even an encrypted one.
 
 ## Other rules
 - A lock's length comes from the count and the settings of the check that starts it: the first wait,
   doubled for each miss beyond that check's limit. So if a check has a lower limit than earlier ones
   did, its lock may be longer than the first wait.
-- A lock's end is kept after it has passed, until a sign-in, an unlock, a different enrolment or the
-  next lock. So a clock that's put back before it finds the user locked again.
+- A lock's end is kept after it has passed, until a sign-in, an unlock, a removal, a different
+  enrolment or the next lock. So a clock that's put back before it finds the user locked again.
 - A check reads the clock once, as it begins, and its lock runs from then.
 - An expired code is wrong, and so a miss, unless it's the one that was last accepted.
 - Going back to an earlier seed, hash or step length doesn't bring back the misses made against it.
@@ -48,9 +55,12 @@ None.
 - User names are compared exactly as the store compares them.
 - Steps count from the start of 1970, and there are none before it.
 - If the store fails or times out, the code isn't accepted, though it may have been used up or
-  counted as a miss.
+  counted as a miss. Likewise a removal that fails may have been saved, and then trying it again is
+  refused as `:not_enrolled`.
+- A removal that's overtaken by an enrolment removes the new seed. An enrolment that's overtaken by
+  a removal enrols the user again.
 - A call gives up with `:contended` at its 10th conflict in a row. An earlier one isn't counted if
   the user's misses turn out to have risen, or a guesser could keep a right code out without a lock.
-- Enrolling reads the earlier enrolment first. So if the store can't load one, as when its storage
-  key is lost, that row has to be deleted before the user can enrol again. Their used steps go with
-  it, so they need a new seed.
+- Enrolling and removing read the earlier enrolment first. So if the store can't load one, as when
+  its storage key is lost, both fail until that row is deleted. The user's used steps go with it, so
+  they need a new seed. A removed user's row needs no particular key.
