@@ -30,8 +30,9 @@ Refusal is Shown {
   }
 }
 
+// A removed user still has one of these, with no seed, so that their used steps aren't forgotten.
 pub type Enrolment {
-  seed: Seed,
+  seed: Seed?,
   pub readonly digits: Digits,
   pub readonly step_length: StepLength,
   pub readonly skew: Skew = 0,  // It's positive if the user's clock is ahead.
@@ -61,13 +62,28 @@ internal fn Enrolment.take_over_from(edit self, earlier: Enrolment) {
     lockout: @lockout,
   })
 
-  series = @series()
-  earlier_series = earlier.series()
+  series = @series() else panic("a new enrolment has a seed")
   @retired = earlier.retired
-  if earlier.last_step is some(last) { @retired[earlier_series] = last }
+  @lockout = Lockout {}
+  if earlier.series() is some(earlier_series) {
+    if earlier.last_step is some(last) { @retired[earlier_series] = last }
+    if series.is_same_as(earlier_series) { @lockout = earlier.lockout }
+  }
+
   @last_step = @retired.swap_remove(series)
-  @lockout = if series.is_same_as(earlier_series) { earlier.lockout } else { Lockout {} }
 }
+
+// Forgets the seed, the skew and the misses. The used steps stay, or enrolling the same seed later
+// would let a code in for a second time.
+internal fn Enrolment.remove(edit self) {
+  if @last_step is some(last) and @series() is some(series) { @retired[series] = last }
+  @seed = none
+  @skew = 0
+  @last_step = none
+  @lockout = Lockout {}
+}
+
+internal fn Enrolment.is_removed(self) -> Bool { @seed is none }
 
 fn Series.is_same_as(self, other: Series) -> Bool {
   claim seeds.secrets_are_equal called
@@ -75,11 +91,17 @@ fn Series.is_same_as(self, other: Series) -> Bool {
   seeds.secrets_are_equal(@fingerprint, other.fingerprint) and @step_length == other.step_length
 }
 
-internal fn Enrolment.series(self) -> Series {
+internal fn Enrolment.series(self) -> Series? {
   // The claims on enrolling rely on this to tell seeds and step lengths apart.
-  claim result.fingerprint == @seed.fingerprint() and result.step_length == @step_length
+  claim if @seed is some(seed) {
+    result is some(series)
+      and series.fingerprint == seed.fingerprint()
+      and series.step_length == @step_length
+  } else {
+    result is none
+  }
 
-  Series { fingerprint: @seed.fingerprint(), step_length: @step_length }
+  Series { fingerprint: (try @seed).fingerprint(), step_length: @step_length }
 }
 
 pub type Verdict = accepted | missed
@@ -121,7 +143,7 @@ fn Enrolment.accept(edit self, code: Str, now: Moment, width: Size) fails Refusa
   // A right code is only refused as a replay, or during a lock. Seed.code always returns, as its
   // own claims say.
   claim every step: Step {
-    if was.seed.code(step, was.digits) returns _ {
+    if was.seed is some(seed) and seed.code(step, was.digits) returns _ {
       if was.is_in_window(step, now, width) and was.has_code(step, code) {
         succeeds or was.is_replay(code, now, width) or was.lockout.is_locked(now)
       }
@@ -133,12 +155,13 @@ fn Enrolment.accept(edit self, code: Str, now: Moment, width: Size) fails Refusa
   // So a right code is only ever compared in constant time.
   claim never uses Seed.code except [Enrolment.matches]
 
+  seed = @seed else fail :not_enrolled
   if @lockout.locked_until(now) is some(end) { fail :locked(end) }
   if code.size != @digits or not code.bytes.all(byte => byte.is_digit()) { fail :malformed }
 
   // Two steps can have the same code by chance, so a match with a used step always refuses it, even
   // if an unused one matches too. The last used step counts even once it has left the window.
-  if @last_step is some(last) and @matches(last, code) { fail :already_used }
+  if @last_step is some(last) and @matches(seed, last, code) { fail :already_used }
 
   current = now.micros().floor_div(@step_length.micros())
   centre = current + @skew
@@ -153,7 +176,7 @@ fn Enrolment.accept(edit self, code: Str, now: Moment, width: Size) fails Refusa
       if @has_code(seen, code) { latest is not none and not @has_used(seen) }
     }
 
-    if not @matches(step, code) { continue }
+    if not @matches(seed, step, code) { continue }
     if @last_step is some(last) and step <= last { fail :already_used }
     latest = step
   }
@@ -166,21 +189,25 @@ fn Enrolment.accept(edit self, code: Str, now: Moment, width: Size) fails Refusa
 
 internal fn Enrolment.unlock(edit self) { @lockout = Lockout {} }
 
-fn Enrolment.matches(self, step: Step, code: constant_time [u8]) -> constant_time Bool {
+fn Enrolment.matches(self, seed: Seed, step: Step, code: constant_time [u8]) -> constant_time Bool {
   claim seeds.secrets_are_equal called
 
-  seeds.secrets_are_equal(@seed.code(step, @digits), code)
+  seeds.secrets_are_equal(seed.code(step, @digits), code)
 }
 
 internal spec fn Enrolment.is_for(self, seed: Seed, format: Format) -> Bool {
-  identical(@seed, seed) and @digits == format.digits and @step_length == format.step_length
+  @seed is some(own)
+    and identical(own, seed)
+    and @digits == format.digits
+    and @step_length == format.step_length
 }
 
 // Says that every series has just the used steps that it had, including the one that's now current.
 internal spec fn Enrolment.carries_on_from(self, earlier: Enrolment) -> Bool {
   opaque
 
-  @last_step == earlier.last_step_in(@series())
+  @series() is some(current)
+    and @last_step == earlier.last_step_in(current)
     and every series: Series { @last_step_in(series) == earlier.last_step_in(series) }
 }
 
@@ -197,11 +224,14 @@ internal spec fn Enrolment.last_step_in(self, series: Series) -> Step? {
 }
 
 internal spec fn Enrolment.has_same_codes(self, other: Enrolment) -> Bool {
-  @seed.has_same_key(other.seed) and @step_length == other.step_length
+  @seed is some(seed)
+    and other.seed is some(other_seed)
+    and seed.has_same_key(other_seed)
+    and @step_length == other.step_length
 }
 
-internal spec fn Enrolment.format(self) -> Format {
-  Format { digits: @digits, step_length: @step_length, hash: @seed.hash_used() }
+internal spec fn Enrolment.format(self) -> Format? {
+  Format { digits: @digits, step_length: @step_length, hash: (try @seed).hash_used() }
 }
 
 // Says that `next` is what `was` may become when it accepts this code.
@@ -258,10 +288,9 @@ internal spec fn Enrolment.differs_only_in_lockout(self, was: Enrolment) -> Bool
 // Says that the code is right for a step in the window and isn't a used step's too, and that the
 // user isn't locked. Seed.code returns unless memory runs out.
 internal spec fn Enrolment.must_accept(self, code: Str, now: Moment, width: Size) -> Bool {
+  seed = @seed else return false
   is_right = any step: Step {
-    @is_in_window(step, now, width)
-      and @seed.code(step, @digits) returns _
-      and @has_code(step, code)
+    @is_in_window(step, now, width) and seed.code(step, @digits) returns _ and @has_code(step, code)
   }
 
   is_right and not @is_replay(code, now, width) and not @lockout.is_locked(now)
@@ -275,6 +304,7 @@ internal spec fn Enrolment.may_refuse(
   now: Moment,
   width: Size,
 ) -> Bool {
+  if @seed is none { return reason is :not_enrolled }
   if @lockout.is_locked(now) { return reason is :locked(end) and end == @lockout.end }
 
   is_well_formed = code.size == @digits and every byte in code.bytes { '0' <= byte <= '9' }
@@ -296,7 +326,7 @@ spec fn Enrolment.is_in_window(self, step: Int, now: Moment, width: Size) -> Boo
 }
 
 spec fn Enrolment.has_code(self, step: Step, code: Str) -> Bool {
-  @seed.code(step, @digits) == code.bytes
+  @seed is some(seed) and seed.code(step, @digits) == code.bytes
 }
 
 internal spec fn Enrolment.has_used(self, step: Int) -> Bool {

@@ -49,7 +49,7 @@ pub fn accepted_steps(edit user: Enrolment, attempts: [Attempt]) -> List<Int> {
 pub fn after_events(was: Enrolment, events: [Event], step: Step) -> Enrolment {
   claim if was.has_used(step) and result.has_same_codes(was) { result.has_used(step) }
 
-  series = was.series()
+  series = was.series() else return copy was
   var user = copy was
   for event in events {
     invariant if was.has_used(step) { user.has_used_in(series, step) }

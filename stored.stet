@@ -34,7 +34,7 @@ Stored is Bytes
 // as safe as the store keeps it.
 pub fn Enrolment.to_bytes(self) -> List<u8> fails StorageError {
   bytes.encode(Stored {
-    seed: @seed.encrypted() else fail :not_encrypted,
+    seed: @seed?.encrypted() else fail :not_encrypted,
     digits: @digits,
     step_length: @step_length,
     skew: @skew,

@@ -59,8 +59,8 @@ StoreError is Shown {
   }
 }
 
-// Apart from misses, only a sign-in, unlock or enrolment of the same user causes a conflict, so
-// this many in a row suggests a faulty store, which mustn't keep a caller looping.
+// Apart from misses, only a sign-in, unlock, removal or enrolment of the same user causes a
+// conflict, so this many in a row suggests a faulty store, which mustn't keep a caller looping.
 const max_attempts = 10
 
 // A call's attempts to save. One that was beaten by a miss is given back, or a guesser whose limit
@@ -186,7 +186,7 @@ pub fn verify(user: Str, code: Str, width: Size = 1, limit: Limit = Limit {})
   // Every failure has a true reason.
   claim if fails Refusal(reason) {
     if reason is :not_enrolled {
-      last Store.load(user) returned :missing
+      was_found_unenrolled(user)
     } else {
       last Time.now returned now
         and last Store.load(user) returned :found(was, _)
@@ -202,7 +202,7 @@ pub fn verify(user: Str, code: Str, width: Size = 1, limit: Limit = Limit {})
     decreases (attempts.left, Int.max_value() - attempts.misses_seen)
     invariant attempts.were_all_conflicts()
 
-    var (enrolment, revision) = load(user) else fail Refusal.not_enrolled
+    var (enrolment, revision) = load_enrolled(user)
     attempts.begin(enrolment.lockout.misses)
     verdict = enrolment.check(code, now, width, limit)
     if not save(user, enrolment, revision) { continue }
@@ -218,20 +218,17 @@ pub fn verify(user: Str, code: Str, width: Size = 1, limit: Limit = Limit {})
 pub fn status(user: Str, limit: Limit = Limit {}) -> Status fails Refusal | StoreError
     uses Time, Store {
   claim never uses Store.save
-  claim succeeds == Store.load(user) returned :found(_, _)
+  claim succeeds == (last Store.load(user) returned :found(was, _) and not was.is_removed())
   claim if succeeds {
     last Time.now returned now
       and last Store.load(user) returned :found(was, _)
       and was.lockout.has_status(result, now, limit)
   }
 
-  claim if fails Refusal(reason) {
-    reason is :not_enrolled and last Store.load(user) returned :missing
-  }
-
+  claim if fails Refusal(reason) { reason is :not_enrolled and was_found_unenrolled(user) }
   claim if fails StoreError(problem) { is_store_at_fault(problem) }
 
-  (enrolment, _) = load(user) else fail Refusal.not_enrolled
+  (enrolment, _) = load_enrolled(user)
   enrolment.lockout.status(Time.now(), limit)
 }
 
@@ -246,10 +243,7 @@ pub fn unlock(user: Str) fails Refusal | StoreError uses Store {
   }
 
   claim succeeds == Store.save returned :saved
-  claim if fails Refusal(reason) {
-    reason is :not_enrolled and last Store.load(user) returned :missing
-  }
-
+  claim if fails Refusal(reason) { reason is :not_enrolled and was_found_unenrolled(user) }
   claim if fails StoreError(problem) { is_store_at_fault(problem) }
 
   var attempts = Attempts {}
@@ -257,13 +251,34 @@ pub fn unlock(user: Str) fails Refusal | StoreError uses Store {
     decreases (attempts.left, Int.max_value() - attempts.misses_seen)
     invariant attempts.were_all_conflicts()
 
-    var (enrolment, revision) = load(user) else fail Refusal.not_enrolled
+    var (enrolment, revision) = load_enrolled(user)
     attempts.begin(enrolment.lockout.misses)
     enrolment.unlock()
     if save(user, enrolment, revision) { return }
   }
 
   fail StoreError.contended
+}
+
+// Removes the user's authenticator, so that they aren't enrolled. Their row stays in the store,
+// with their used steps and no seed. Its only Refusal is :not_enrolled.
+pub fn remove(user: Str) fails Refusal | StoreError uses Store {
+  var attempts = Attempts {}
+  while attempts.left > 0 {
+    decreases (attempts.left, Int.max_value() - attempts.misses_seen)
+
+    var (enrolment, revision) = load_enrolled(user)
+    attempts.begin(enrolment.lockout.misses)
+    enrolment.remove()
+    if save(user, enrolment, revision) { return }
+  }
+
+  fail StoreError.contended
+}
+
+spec fn was_found_unenrolled(user: Str) -> Bool {
+  last Store.load(user) returned :missing
+    or (last Store.load(user) returned :found(was, _) and was.is_removed())
 }
 
 // Says that `next` has no skew, and just the used steps of the revision that it's to replace. It
@@ -303,6 +318,12 @@ fn load(user: Str) -> (Enrolment, Revision)? fails StoreError {
     :missing => none
     :failed | :timed_out | :canceled | :malformed | :cut_short(_) => fail :unavailable
   }
+}
+
+fn load_enrolled(user: Str) -> (Enrolment, Revision) fails Refusal | StoreError {
+  (enrolment, revision) = load(user) else fail Refusal.not_enrolled
+  if enrolment.is_removed() { fail Refusal.not_enrolled }
+  (enrolment, revision)
 }
 
 // Returns false if another call changed the user's enrolment first.

@@ -44,6 +44,7 @@ refused not-public         '_ = user.check("123456", Clock.now(), 1, timecode.Li
 # Nor forget a miss or end a lock.
 refused private-field      'user.lockout.misses = 0'
 refused not-public         'user.unlock()'
+refused not-public         'user.remove()'
 
 # Nor move the window, change what a step means, or take on another enrolment's used steps.
 refused private-field      'user.skew = 0'
