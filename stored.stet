@@ -19,7 +19,7 @@ StorageError is Shown {
 }
 
 data Stored {
-  seed: EncryptedSeed,
+  seed: EncryptedSeed?,  // It's none if the user has been removed.
   digits: Digits,
   step_length: StepLength,
   skew: Skew,
@@ -33,8 +33,10 @@ Stored is Bytes
 // Only the seed is encrypted. The rest, such as the used steps and earlier seeds' fingerprints, is
 // as safe as the store keeps it.
 pub fn Enrolment.to_bytes(self) -> List<u8> fails StorageError {
+  encrypted = @seed?.encrypted()
+  if encrypted is none and not @is_removed() { fail :not_encrypted }
   bytes.encode(Stored {
-    seed: @seed?.encrypted() else fail :not_encrypted,
+    seed: encrypted,
     digits: @digits,
     step_length: @step_length,
     skew: @skew,
@@ -47,8 +49,13 @@ pub fn Enrolment.to_bytes(self) -> List<u8> fails StorageError {
 pub fn from_bytes(encoded: [u8], user: Str, storage_key: keys.Key) -> Enrolment
     fails StorageError | KeyUnavailable {
   stored = bytes.try_decode<Stored>(encoded) else fail StorageError.damaged
+  var seed: Seed? = none
+  if stored.seed is some(encrypted) {
+    seed = seeds.decrypt(encrypted, user, storage_key) else fail StorageError.cannot_decrypt
+  }
+
   Enrolment {
-    seed: seeds.decrypt(stored.seed, user, storage_key) else fail StorageError.cannot_decrypt,
+    seed,
     digits: stored.digits,
     step_length: stored.step_length,
     skew: stored.skew,

@@ -147,6 +147,35 @@ test "the bytes depend on the seed only through its ciphertext" {
   expect stored_bytes() == first
 }
 
+test "a removal outlasts a restart, and leaves no encrypted seed in the store" {
+  key = Keys.random()
+  timecode.enrol_encrypted("ann", seed, key, Format { hash: :sha1 })
+  :ok(ciphertext) = Keys.seal.calls[0].result else panic("the seed was encrypted")
+  if each(false, true) { timecode.verify("ann", "107972") }
+  restart(key)
+  expect stored_bytes().contains(ciphertext)
+  timecode.remove("ann")
+  restart(key)
+  expect timecode.verify("ann", "881794") fails :not_enrolled
+  expect not stored_bytes().contains(ciphertext)
+}
+
+test "a used code stays used over a removal and a restart, whichever way its seed was kept" {
+  key = Keys.random()
+  if each(false, true) {
+    timecode.enrol_encrypted("ann", seed, key)
+  } else {
+    timecode.enrol("ann", seed)
+  }
+
+  code = app_code(seed, Time.now())
+  timecode.verify("ann", code)
+  timecode.remove("ann")
+  restart(Keys.random())  // With no seed to decrypt, any key will do.
+  timecode.enrol_encrypted("ann", seed, key)
+  expect timecode.verify("ann", code) fails :already_used
+}
+
 test "a seed that was enrolled without a key can't be turned into bytes" {
   timecode.enrol("ann", seed)
   expect stored_bytes() fails :not_encrypted
