@@ -4,6 +4,7 @@
 //     demo verify USER CODE
 //     demo status USER
 //     demo unlock USER
+//     demo remove USER
 //
 // The seeds are encrypted with the key in the environment variable STORAGE_KEY.
 
@@ -87,7 +88,12 @@ fn run_command(storage_key: keys.Key) -> u8 {
       timecode.unlock(user)
       Console.print("unlocked")
     }
-    else => return io.report(2, "usage: demo enrol|status|unlock USER, or demo verify USER CODE")
+    ["remove", user] => {
+      timecode.remove(user)
+      Console.print("removed")
+    }
+    else =>
+      return io.report(2, "usage: demo enrol|status|unlock|remove USER, or demo verify USER CODE")
   }
 
   0

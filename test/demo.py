@@ -6,6 +6,7 @@ import fcntl
 import hmac
 import itertools
 import os
+import re
 import resource
 import signal
 import subprocess
@@ -20,6 +21,7 @@ SEED = b"12345678901234567890"
 USED = "refused: the code, or a later one, has already been used"
 WRONG = "refused: the code is wrong or has expired"
 UNAVAILABLE = "error: the store of enrolments failed or didn't answer"
+NOT_ENROLLED = "refused: the user isn't enrolled"
 NO_MISSES = "misses: 0, tries left: 5, not locked"
 
 # Files with the first version's enrolments of SEED, under this test's storage key. Services have
@@ -53,6 +55,13 @@ ROW_WITH_MISSES = (
     "0182214f14b958524265676971565950466a344638644341484172365747357973526675394b636b4d6c4a50"
     "7877334979466e6834374b48395475357745474b32494846727a6937766d645a54777166596a5a52544c466f"
     "3041c02ea960"
+)
+
+# A row of the fourth version, for a user who was removed after using SEED's step 59,977,754.
+REMOVED_ROW = (
+    "1a13f9f65a62275a879221f428af4392b6b1cee9ec1df182241f2248e000e000061b80c3c901e06282b1cef7"
+    "fe1b80c3c9015820850a971268fd7cb4f901a80c4d0a253a213ffa8f6a2a2de38f47d409de9447891b1a3093"
+    "03"
 )
 
 
@@ -197,5 +206,46 @@ with tempfile.TemporaryDirectory() as folder:
     assert run("unlock", "flo") == (0, "unlocked")
     assert run("status", "flo") == (0, NO_MISSES)
     assert run("verify", "flo", code_for(current_step())) == (0, "accepted")
-    for command in ["status", "unlock"]:
-        assert run(command, "bob") == (1, "refused: the user isn't enrolled")
+    for command in ["status", "unlock", "remove"]:
+        assert run(command, "bob") == (1, NOT_ENROLLED)
+    assert not Path(folder, "enrolments/bob").exists()
+
+    # A user can be removed, whichever version saved them, and then no file has their seed.
+    assert run("enrol", "ann", stdin=seed_text) == (0, "enrolled")
+    earlier_rows = {**FIRST_VERSION_ROWS, "cy": ROW_WITH_RETIRED_SEED, "ed": ROW_WITH_MISSES}
+    for user, row in earlier_rows.items():
+        Path(folder, "enrolments", user).write_bytes(bytes.fromhex(row))
+    for user in ["ann", *earlier_rows]:
+        row = Path(folder, "enrolments", user)
+        [ciphertext] = re.findall(rb"[\w-]{60,}", row.read_bytes())
+        assert run("remove", user) == (0, "removed")
+        removed = row.read_bytes()
+        assert not any(ciphertext[-40:] in file.read_bytes() for file in row.parent.iterdir())
+        assert run("verify", user, code_for(current_step())) == (1, NOT_ENROLLED)
+        for command in ["status", "unlock", "remove"]:
+            assert run(command, user) == (1, NOT_ENROLLED)
+        assert row.read_bytes() == removed
+
+    # Their used steps are still there.
+    Path(folder, "enrolments/gus").write_bytes(bytes.fromhex(REMOVED_ROW))
+    for user, step in [("cy", 59_977_620), ("gus", 59_977_754)]:
+        assert run("status", user) == (1, NOT_ENROLLED)
+        assert run("enrol", user, stdin=seed_text) == (0, "enrolled")
+        assert run("verify", user, code_for(step)) == (1, USED)
+
+    # Two checks and an unlock load Hal's row and wait for the lock, and meanwhile he's removed.
+    # Removing needs the lock too, so that row is made beforehand.
+    row = Path(folder, "enrolments/hal")
+    assert run("enrol", "hal", stdin=seed_text) == (0, "enrolled")
+    enrolled = row.read_bytes()
+    assert run("remove", "hal") == (0, "removed")
+    removed_row = row.rename(f"{folder}/removed_row")
+    row.write_bytes(enrolled)
+    code = code_for(current_step())
+    calls = [("verify", "hal", code), ("verify", "hal", guess), ("unlock", "hal")]
+    with ThreadPoolExecutor(3) as pool, store_locked():
+        racers = [pool.submit(run, *call) for call in calls]
+        wait(racers, timeout=1)
+        removed_row.replace(row)
+    assert [racer.result() for racer in racers] == [(1, NOT_ENROLLED)] * 3
+    assert run("status", "hal") == (1, NOT_ENROLLED)
