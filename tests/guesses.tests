@@ -306,6 +306,13 @@ test "misses that don't lock Ann can't keep out her code, an unlock or an enrolm
   expect_status(0, 5)
 }
 
+test "nor can they keep her from being removed" {
+  enrol_ann()
+  with Store = RacedStore { misses: 30 } { timecode.remove("ann") }
+  expect Store.save.calls.size == 1 + 30 * 2 + 1
+  expect timecode.status("ann") fails :not_enrolled
+}
+
 test "ten conflicts that no miss explains still end a call" {
   enrol_ann()
   miss(3)

@@ -1,4 +1,5 @@
-import timecode { Format, Status, Store, Time, app_code, remove, verify }
+import tasks
+import timecode { Format, Refusal, Status, Store, Time, app_code, remove, verify }
 
 with timecode
 
@@ -100,4 +101,61 @@ test "a removal fails unless the store says that it was saved" {
   for _ in 0..10 { Store.save.answer_next(:conflict) }
   expect remove("ann") fails :contended
   expect verify("ann", "881794") succeeds
+}
+
+// Ann's calls that can save over the row that they loaded.
+type Call = right_code | wrong_code | unlock | remove
+
+fn answer_to(call: Call) -> Text {
+  {
+    match call {
+      :right_code => verify("ann", "881794")
+      :wrong_code => verify("ann", "000000")
+      :unlock => timecode.unlock("ann")
+      :remove => remove("ann")
+    }
+  } catch problem {
+    return "{problem}"
+  }
+
+  "done"
+}
+
+// Lets a removal of Ann in just ahead of each save.
+type OvertakenStore {}
+
+OvertakenStore is Store {
+  forward load
+
+  fn save(
+    self,
+    user: Str,
+    take enrolment: timecode.Enrolment,
+    expected: timecode.Revision?,
+  ) -> Store.save {
+    remove("ann") catch _ { return :failed }
+    Store.save(user, enrolment, expected)
+  }
+}
+
+test "a call that loaded Ann before she was removed is refused, and doesn't bring her back" {
+  enrol_ann()
+  call = each(Call.all)
+  with Store = OvertakenStore {} { expect answer_to(call) == "{Refusal.not_enrolled}" }
+  expect_not_enrolled("ann")
+}
+
+test "of several removals at once, exactly one succeeds" {
+  enrol_ann()
+  answers = simulate(only: [], () => tasks.map_index(3, _ => answer_to(:remove)))
+  expect answers.count(answer => answer == "done") == 1
+  expect answers.count(answer => answer == "{Refusal.not_enrolled}") == 2
+}
+
+test "whatever fails, a removal that succeeds isn't undone, and forgets no sign-in" {
+  enrol_ann()
+  answers = simulate(() => tasks.map(Call.all, call => answer_to(call)))
+  if answers[Int(Call.remove)] == "done" { expect_not_enrolled("ann") }
+  enrol_ann()
+  if answers[Int(Call.right_code)] == "done" { expect verify("ann", "881794") fails :already_used }
 }
