@@ -328,11 +328,20 @@ type Seconds = Int where 1 <= it <= 90
 type Shift = Int where -30 <= it <= 90
 data Settings { misses: Misses, first_wait: Seconds, longest_wait: Seconds }
 type Guess = right | wrong | malformed
-type Event = check(Guess, Settings) | move_clock(Shift) | end_lock | unlock | enrol(Bool) | restart
+
+type Event =
+  | check(Guess, Settings)
+  | move_clock(Shift)
+  | end_lock
+  | unlock
+  | enrol(Bool)
+  | restart
+  | remove
+
 type Events = List<Event> where it.size <= 40
 
 // The ticket's rules for one seed. Ann's clock is exact, and 000000 is never right in these hours.
-data Model { misses: Size = 0, lock_end: Moment? = none }
+data Model { misses: Size = 0, lock_end: Moment? = none, is_removed: Bool = false }
 
 fn Model.locked_until(self) -> Moment? {
   if Time.now() < try @lock_end { @lock_end } else { none }
@@ -365,7 +374,9 @@ test "checks, unlocks, enrolments and restarts agree with a model of the ticket"
           longest_wait: 1s * settings.longest_wait,
         }
 
-        if model.locked_until() is some(end) {
+        if model.is_removed {
+          expect verify("ann", code, limit: limit) fails :not_enrolled
+        } else if model.locked_until() is some(end) {
           expect_locked_until(end, code, limit)
         } else if guess is :malformed {
           expect verify("ann", code, limit: limit) fails :malformed
@@ -382,6 +393,7 @@ test "checks, unlocks, enrolments and restarts agree with a model of the ticket"
       }
       :move_clock(seconds) => Time.advance(1s * seconds)
       :end_lock => if model.locked_until() is some(end) { Time.moment = end }
+      :unlock if model.is_removed => expect timecode.unlock("ann") fails :not_enrolled
       :unlock => {
         timecode.unlock("ann")
         model = Model {}
@@ -389,10 +401,20 @@ test "checks, unlocks, enrolments and restarts agree with a model of the ticket"
       :enrol(is_other) => {
         next = if is_other { "JBSWY3DPEHPK3PXP" } else { seed }
         timecode.enrol_encrypted("ann", next, key, format)
-        if next != current { model = Model {} }
+        if next != current or model.is_removed { model = Model {} }
         current = next
       }
       :restart => restart(key)
+      :remove if model.is_removed => expect timecode.remove("ann") fails :not_enrolled
+      :remove => {
+        timecode.remove("ann")
+        model = Model { is_removed: true }
+      }
+    }
+
+    if model.is_removed {
+      expect timecode.status("ann") fails :not_enrolled
+      continue
     }
 
     locked_until = model.locked_until()

@@ -85,7 +85,7 @@ test "a new seed, enrolled after a restart, starts afresh and replaces the old o
 
 type Offset = Int where -1 <= it <= 1
 data Setup { is_other_seed: Bool, is_slow: Bool, hash: timecode.Hash }
-type Event = enrol(Setup, timecode.Digits) | sign_in(Offset) | wait | restart
+type Event = enrol(Setup, timecode.Digits) | sign_in(Offset) | wait | restart | remove
 type Events = List<Event> where it.size <= 30
 
 // The model just lists each sign-in. The skew stays within 1, so a width of 2 reaches every offset.
@@ -94,13 +94,14 @@ test "over any enrolments and restarts, only a seed's own used steps keep its co
   events: Events,
 ) {
   var key = Keys.random(), setup = first, digits: timecode.Digits = 6
-  var accepted = List<(Setup, Int)>()
+  var accepted = List<(Setup, Int)>(), is_removed = false
   timecode.enrol_encrypted("ann", seed_of(setup), key, format_of(setup, digits))
   for event in events {
     match event {
       :enrol(next_setup, next_digits) => {
         setup = next_setup
         digits = next_digits
+        is_removed = false
         key = Keys.random()
         timecode.enrol_encrypted("ann", seed_of(setup), key, format_of(setup, digits))
         expect Store.enrolment("ann")?.skew == 0
@@ -110,7 +111,9 @@ test "over any enrolments and restarts, only a seed's own used steps keep its co
         app_time = Time.now() + format.step_length * offset
         step = (app_time - Moment.epoch()) / format.step_length
         code = app_code(seed_of(setup), app_time, format)
-        if accepted.any(((earlier, used)) => earlier == setup and used >= step) {
+        if is_removed {
+          expect timecode.verify("ann", code, width: 2) fails :not_enrolled
+        } else if accepted.any(((earlier, used)) => earlier == setup and used >= step) {
           expect timecode.verify("ann", code, width: 2) fails :already_used
         } else {
           expect timecode.verify("ann", code, width: 2) succeeds
@@ -119,6 +122,11 @@ test "over any enrolments and restarts, only a seed's own used steps keep its co
       }
       :wait => Time.advance(30s)
       :restart => restart(key)
+      :remove if is_removed => expect timecode.remove("ann") fails :not_enrolled
+      :remove => {
+        timecode.remove("ann")
+        is_removed = true
+      }
     }
   }
 }
