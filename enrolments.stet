@@ -53,6 +53,8 @@ pub fn start(take seed: Seed, format: Format) -> Enrolment {
 // repeating an enrolment, now or after others, would let a code in for a second time. Repeating
 // the current one keeps its misses too, so that a repeated set-up job doesn't free a guesser.
 internal fn Enrolment.take_over_from(edit self, earlier: Enrolment) {
+  proved require @has_seed()
+
   claim @carries_on_from(earlier)
   claim @has_misses_from(earlier)
   claim identical(self, Enrolment {
@@ -76,6 +78,8 @@ internal fn Enrolment.take_over_from(edit self, earlier: Enrolment) {
 // Forgets the seed, the skew and the misses. The used steps stay, or enrolling the same seed later
 // would let a code in for a second time.
 internal fn Enrolment.remove(edit self) {
+  claim @is_removal_of(old self)
+
   if @last_step is some(last) and @series() is some(series) { @retired[series] = last }
   @seed = none
   @skew = 0
@@ -211,6 +215,16 @@ internal spec fn Enrolment.carries_on_from(self, earlier: Enrolment) -> Bool {
     and every series: Series { @last_step_in(series) == earlier.last_step_in(series) }
 }
 
+internal spec fn Enrolment.has_seed(self) -> Bool { @seed is not none }
+
+// Says that there's no seed, skew, miss or lock, and every series has just the used steps it had.
+internal spec fn Enrolment.is_removal_of(self, was: Enrolment) -> Bool {
+  not @has_seed()
+    and @skew == 0
+    and @lockout.is_clear()
+    and every series: Series { @last_step_in(series) == was.last_step_in(series) }
+}
+
 internal spec fn Enrolment.has_misses_from(self, earlier: Enrolment) -> Bool {
   if @series() == earlier.series() { @lockout == earlier.lockout } else { @lockout.is_clear() }
 }
@@ -304,7 +318,7 @@ internal spec fn Enrolment.may_refuse(
   now: Moment,
   width: Size,
 ) -> Bool {
-  if @seed is none { return reason is :not_enrolled }
+  if not @has_seed() { return reason is :not_enrolled }
   if @lockout.is_locked(now) { return reason is :locked(end) and end == @lockout.end }
 
   is_well_formed = code.size == @digits and every byte in code.bytes { '0' <= byte <= '9' }

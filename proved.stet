@@ -6,7 +6,7 @@ import ./lockouts { Limit }
 import ./seeds { Seed, Step }
 
 pub data Attempt { code: Text, now: Moment, width: Size, limit: Limit }
-pub type Event = attempt(Attempt) | enrolment(Seed, Format) | unlock
+pub type Event = attempt(Attempt) | enrolment(Seed, Format) | unlock | removal
 
 fn is_accepted(edit user: Enrolment, attempt: Attempt) -> Bool {
   verdict = user.check(attempt.code, attempt.now, attempt.width, attempt.limit) catch _ {
@@ -44,12 +44,14 @@ pub fn accepted_steps(edit user: Enrolment, attempts: [Attempt]) -> List<Int> {
   steps
 }
 
-// Whatever misses, unlocks and enrolments come in between, a used step is still used whenever the
-// user has the same codes again.
+// Whatever misses, unlocks, removals and enrolments come in between, a used step is still used
+// whenever the user has the same codes again.
 pub fn after_events(was: Enrolment, events: [Event], step: Step) -> Enrolment {
+  proved require was.has_seed()
+
   claim if was.has_used(step) and result.has_same_codes(was) { result.has_used(step) }
 
-  series = was.series() else return copy was
+  series = was.series() else panic("the user begins with a seed")
   var user = copy was
   for event in events {
     invariant if was.has_used(step) { user.has_used_in(series, step) }
@@ -67,10 +69,38 @@ pub fn after_events(was: Enrolment, events: [Event], step: Step) -> Enrolment {
         user = next
       }
       :unlock => user.unlock()
+      :removal => user.remove()
     }
   }
 
   user
+}
+
+// Once a user is removed, nothing short of an enrolment lets any code in.
+pub fn signs_in_after_removal(edit user: Enrolment, events: [Event]) -> Bool {
+  claim not result
+
+  user.remove()
+  for event in events {
+    match event {
+      :attempt(attempt) => if is_accepted(edit user, attempt) { return true }
+      :enrolment(_, _) => break
+      :unlock => user.unlock()
+      :removal => user.remove()
+    }
+  }
+
+  false
+}
+
+// A removed user who's enrolled again has no skew, misses or lock, whatever the seed and format.
+pub fn enrolled_after_removal(take user: Enrolment, seed: Seed, format: Format) -> Enrolment {
+  claim result.is_for(seed, format) and result.skew == 0 and result.lockout.is_clear()
+
+  user.remove()
+  var next = enrolments.start(copy seed, format)
+  next.take_over_from(user)
+  next
 }
 
 // Returns the times at which a guesser learned whether a code was right, up to their first right
@@ -107,7 +137,7 @@ spec fn after_wait(time: Moment, limit: Limit) -> Int {
 // A locked user's answer is the lock's end, whatever the code and the settings, and they're left as
 // they were.
 pub fn refusal_while_locked(edit user: Enrolment, attempt: Attempt) -> Refusal? {
-  proved require user.lockout.is_locked(attempt.now)
+  proved require user.has_seed() and user.lockout.is_locked(attempt.now)
 
   claim result is some(:locked(end)) and end == old user.lockout.end
   claim identical(user, old user)
@@ -136,11 +166,12 @@ pub fn after_guesses(was: Enrolment, guesses: [Attempt], free_at: Moment) -> Enr
   user
 }
 
-// A restart can't bring a used step back, forget a miss or a lock, or change the skew or the
-// format.
+// A restart can't bring a used step back, forget a miss or a lock, undo a removal, or change the
+// skew or the format.
 pub fn after_restart(was: Enrolment, user: Str, storage_key: keys.Key) -> Enrolment {
   claim if succeeds {
-    result.last_step == was.last_step
+    result.has_seed() == was.has_seed()
+      and result.last_step == was.last_step
       and result.skew == was.skew
       and result.format() == was.format()
       and result.has_same_retired_steps(was)
@@ -148,6 +179,7 @@ pub fn after_restart(was: Enrolment, user: Str, storage_key: keys.Key) -> Enrolm
   }
 
   claim never (fails enrolments.StorageError.damaged)
+  claim if not was.has_seed() { succeeds }
 
   enrolments.from_bytes(was.to_bytes(), user, storage_key)
 }

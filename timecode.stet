@@ -183,11 +183,10 @@ pub fn verify(user: Str, code: Str, width: Size = 1, limit: Limit = Limit {})
     if was.must_accept(code, now, width) { succeeds or fails StoreError }
   }
 
-  // Every failure has a true reason.
+  // Every failure has a true reason, and a user who isn't enrolled gets no other.
+  claim (fails Refusal.not_enrolled) == was_found_unenrolled(user)
   claim if fails Refusal(reason) {
-    if reason is :not_enrolled {
-      was_found_unenrolled(user)
-    } else {
+    if reason is not :not_enrolled {
       last Time.now returned now
         and last Store.load(user) returned :found(was, _)
         and was.may_refuse(reason, code, now, width)
@@ -218,14 +217,15 @@ pub fn verify(user: Str, code: Str, width: Size = 1, limit: Limit = Limit {})
 pub fn status(user: Str, limit: Limit = Limit {}) -> Status fails Refusal | StoreError
     uses Time, Store {
   claim never uses Store.save
-  claim succeeds == (last Store.load(user) returned :found(was, _) and not was.is_removed())
+  claim succeeds == (last Store.load(user) returned :found(was, _) and was.has_seed())
   claim if succeeds {
     last Time.now returned now
       and last Store.load(user) returned :found(was, _)
       and was.lockout.has_status(result, now, limit)
   }
 
-  claim if fails Refusal(reason) { reason is :not_enrolled and was_found_unenrolled(user) }
+  claim (fails Refusal) == was_found_unenrolled(user)
+  claim if fails Refusal(reason) { reason is :not_enrolled }
   claim if fails StoreError(problem) { is_store_at_fault(problem) }
 
   (enrolment, _) = load_enrolled(user)
@@ -238,12 +238,14 @@ pub fn unlock(user: Str) fails Refusal | StoreError uses Store {
     saved_user == user
       and last Store.load(user) returned :found(was, revision)
       and expected == revision
+      and was.has_seed()
       and next.lockout.is_clear()
       and next.differs_only_in_lockout(was)
   }
 
   claim succeeds == Store.save returned :saved
-  claim if fails Refusal(reason) { reason is :not_enrolled and was_found_unenrolled(user) }
+  claim (fails Refusal) == was_found_unenrolled(user)
+  claim if fails Refusal(reason) { reason is :not_enrolled }
   claim if fails StoreError(problem) { is_store_at_fault(problem) }
 
   var attempts = Attempts {}
@@ -263,9 +265,23 @@ pub fn unlock(user: Str) fails Refusal | StoreError uses Store {
 // Removes the user's authenticator, so that they aren't enrolled. Their row stays in the store,
 // with their used steps and no seed. Its only Refusal is :not_enrolled.
 pub fn remove(user: Str) fails Refusal | StoreError uses Store {
+  claim before Store.save(saved_user, next, expected) {
+    saved_user == user
+      and last Store.load(user) returned :found(was, revision)
+      and expected == revision
+      and was.has_seed()
+      and next.is_removal_of(was)
+  }
+
+  claim succeeds == Store.save returned :saved
+  claim (fails Refusal) == was_found_unenrolled(user)
+  claim if fails Refusal(reason) { reason is :not_enrolled }
+  claim if fails StoreError(problem) { is_store_at_fault(problem) }
+
   var attempts = Attempts {}
   while attempts.left > 0 {
     decreases (attempts.left, Int.max_value() - attempts.misses_seen)
+    invariant attempts.were_all_conflicts()
 
     var (enrolment, revision) = load_enrolled(user)
     attempts.begin(enrolment.lockout.misses)
@@ -278,7 +294,7 @@ pub fn remove(user: Str) fails Refusal | StoreError uses Store {
 
 spec fn was_found_unenrolled(user: Str) -> Bool {
   last Store.load(user) returned :missing
-    or (last Store.load(user) returned :found(was, _) and was.is_removed())
+    or (last Store.load(user) returned :found(was, _) and not was.has_seed())
 }
 
 // Says that `next` has no skew, and just the used steps of the revision that it's to replace. It
