@@ -57,11 +57,7 @@ pub fn after_events(was: Enrolment, events: [Event], step: Step) -> Enrolment {
     invariant if was.has_used(step) { user.has_used_in(series, step) }
 
     match event {
-      :attempt(attempt) => {
-        spec before = user
-        _ = is_accepted(edit user, attempt)
-        prove if before.has_used(step) { user.has_used(step) }
-      }
+      :attempt(attempt) => { _ = is_accepted(edit user, attempt) }
       :enrolment(seed, format) => {
         var next = enrolments.start(copy seed, format)
         next.take_over_from(user)
