@@ -57,6 +57,7 @@ fn main() {
 | `verify(user, code, width, limit)` | Returns if the code is accepted. Otherwise it fails with a `Refusal` (`:not_enrolled`, `:malformed`, `:wrong`, `:already_used` or `:locked(end)`) or a `StoreError`. |
 | `status(user, limit)` | Returns the user's `misses`, their `tries_left`, and `locked_until` if they're locked now. It changes nothing. |
 | `unlock(user)` | Clears the user's count of misses and any lock, and nothing else. |
+| `remove(user)` | Removes the user's authenticator, so that they aren't enrolled. |
 | `enrol_encrypted(user, seed, key, format)` | Enrols a user for a store that outlives the program. |
 | `enrolment.to_bytes()`, `from_bytes(bytes, user, key)` | Let such a store write and read an enrolment. |
 
@@ -81,13 +82,25 @@ Until the lock's end, every check is refused as `:locked(end)` and changes nothi
 code and settings. So anyone who can submit codes for a user can keep them locked out. Ask for their
 password first.
 
-The count and the lock are cleared by an accepted code, by `unlock`, and by enrolling another seed,
-hash or step length. Time doesn't lower the count, and nor does enrolling the same seed again.
-`tries_left` is 0 during a lock, and otherwise the number of further misses that would start one.
-`status` and `unlock` refuse an unknown user as `:not_enrolled`.
+The count and the lock are cleared by an accepted code, by `unlock` or `remove`, and by enrolling
+another seed, hash or step length. Time doesn't lower the count, and nor does enrolling the same
+seed again. `tries_left` is 0 during a lock, and otherwise the number of further misses that would
+start one. `status` and `unlock` refuse an unknown user as `:not_enrolled`.
 
 Each miss is saved with the enrolment before it's answered. If it can't be, the check fails with a
 `StoreError`, just as a right code would.
+
+## Removing an authenticator
+`remove` needs no code, and works on a locked user, so check who's asking first. It returns once the
+removal is saved, and otherwise fails with a `StoreError`. From then until the user is enrolled
+again, `verify`, `status`, `unlock` and `remove` refuse them as `:not_enrolled`, as they do someone
+who never was. Any later enrolment starts with no skew, misses or lock.
+
+Your store needs no change, since a removal is an ordinary save, of an `Enrolment` with no seed. So
+having a row doesn't mean that a user is enrolled. Ask `status`. The row keeps a fingerprint and the
+last used step of each seed that they signed in with, so that **a used code stays used if the same
+seed is enrolled again.** Deleting the row would lose that. Your store's backups and logs are beyond
+a removal's reach.
 
 ## Keeping enrolments on disk
 A sealed seed can't be written anywhere, so a store that uses files or a database needs
@@ -98,8 +111,8 @@ package's entry in your package.stet. The rest of the package needs no grants.
 An enrolment also has a fingerprint and the last used step of each earlier seed that the user signed
 in with, which take about 50 bytes a seed. Those aren't encrypted, and nothing in the bytes but the
 seed is protected from being changed, including the count of misses and the lock. What earlier
-versions wrote is read as having no misses. They can't read what this one writes, so servers that
-share a store have to be upgraded together.
+versions wrote can still be read. They refuse a removed user's row as damaged, and those from before
+the limit on guesses refuse every row, so servers that share a store have to be upgraded together.
 
 demo/main.stet is a command with such a store. With an app that has the same seed and uses SHA-256:
 
@@ -109,6 +122,7 @@ demo/main.stet is a command with such a store. With an app that has the same see
     ./demo verify ann 123456
     ./demo status ann
     ./demo unlock ann
+    ./demo remove ann
 
 ## Testing your own code
 `with timecode` gives a test a fake clock and store, and `app_code` plays the user's app.
@@ -124,6 +138,7 @@ test "a code only works once" with timecode {
 ```
 
 A test can also set `Time.moment` and `Store.is_down`, and read `Store.enrolment("ann")?.skew`.
+That's the user's row, so it's still there after a removal.
 
 ## What's proved
 - `verify` succeeds exactly when the store says that it has saved an acceptance of the code, and
@@ -147,6 +162,12 @@ A test can also set `Time.moment` and `Store.is_down`, and read `Store.enrolment
   longest wait after its latest check.
 - `status` saves nothing, and reports the count, tries and lock of the enrolment that it loaded.
   `unlock` only saves that enrolment with its count and lock cleared, over the same revision.
+- `remove` succeeds exactly when the store says that it has saved the removal. It only asks to save
+  the given user's row, over the revision that it loaded, with no seed (even an encrypted one), no
+  skew, misses or lock, and just the used steps that they had.
+- `verify`, `status`, `unlock` and `remove` refuse a user as `:not_enrolled` exactly when the row
+  that they last loaded is missing or has no seed, and never ask to save over such a row. After a
+  removal, no run of checks and unlocks lets a code in.
 - Each success moves the skew one step toward where the code landed, unless it's already there or at
   `max_skew`.
 - A code has exactly the configured number of digits. They're the last digits, with leading zeros,
@@ -154,11 +175,12 @@ A test can also set `Time.moment` and `Store.is_down`, and read `Store.enrolment
 - Enrolling saves only for the given user, in the given format. It starts with no skew, and with
   just the used steps that the user has had with the same step length and fingerprint, which is an
   HMAC under the seed. So a used step is still used whenever the same seed, hash and step length
-  come back, whatever was enrolled in between. It keeps the count and the lock if the step length
-  and fingerprint are the user's current ones, and otherwise clears them. Getting the seed from the
-  caller's base32 is only tested.
+  come back, whatever was enrolled or removed in between. It keeps the count and the lock if the
+  step length and fingerprint are the user's current ones, and otherwise clears them, as it always
+  does after a removal. Getting the seed from the caller's base32 is only tested.
 - If `from_bytes` reads what `to_bytes` wrote, the skew, the format, the count, the lock and the
-  used steps, including earlier seeds', are as they were. That the seed is too is only tested.
+  used steps, including earlier seeds', are as they were. That the seed is too is only tested. A
+  removed user's row can always be written and read, and comes back with no seed.
 - Comparing a code with a right one calls a function that the compiler doesn't let branch on their
   bytes. That's about the source, and only that comparison. No test measures timing.
 
@@ -174,12 +196,14 @@ an enrolment's fields.
   and that seeds are read as apps read them.
 - That callers who race, or meet a failing store, get a code accepted at most once, and no more
   guesses than the limit allows.
+- That calls which race with a removal don't undo it, and that the encrypted seed is then nowhere in
+  the store's bytes.
 - That other callers' misses don't make a call fail as `:contended`.
 - The default limit.
 - That a seed is stored only as ciphertext, comes back whole, and can't be read for another user or
   with another key. So a used code stays used if its seed is enrolled again after a restart.
 - That different seeds have different fingerprints, so that a new one starts afresh.
-- That enrolments which earlier versions wrote can still be read.
+- That enrolments which earlier versions wrote can still be read, and removed.
 - The demo's store, and the fakes.
 
 The library calls its cryptography experimental, and no cryptographer has read this package's SHA-1.

@@ -21,7 +21,8 @@ pub shared type FakeStore {
   latest_revision: Revision = 0,
 }
 
-// Returns the user's enrolment, so that a test can look at its `skew` and `last_step`.
+// Returns the user's enrolment, so that a test can look at its `skew` and `last_step`. A removed
+// user still has one, as they do in a real store.
 pub fn FakeStore.enrolment(self, user: Str) -> Enrolment? { copy @rows.get(user)?.0 }
 
 pub FakeStore is Store {
