@@ -141,52 +141,65 @@ A test can also set `Time.moment` and `Store.is_down`, and read `Store.enrolment
 That's the user's row, so it's still there after a removal.
 
 ## What's proved
-- `verify` succeeds exactly when the store says that it has saved an acceptance of the code, and
-  answers `:wrong` exactly when it says that it has saved the miss. It only asks to save one of
-  those, over the revision that it judged. So any other refusal changes nothing, and a store that
-  doesn't save gets neither answer.
+Checking a code:
 - An accepted code is the seed's code for a step in the window around the learned skew, and that
   step is later than the last accepted one. The code that was last accepted is refused, whatever the
   clock says.
 - A right code in the window gets in, unless it's also the code of a used step, the user is locked
-  or the store doesn't save it. `:unavailable` means that the store failed or didn't answer
-  properly, and `:contended` that it reported at least 10 conflicts in a row. Each `Refusal` gives a
-  true reason. `verify` doesn't panic unless your clock or store does.
+  or the store doesn't save it.
+- `verify` succeeds exactly when the store has saved the code's acceptance, and answers `:wrong`
+  exactly when it has saved the miss. It saves nothing else, so any other refusal changes nothing.
+- Each `Refusal` gives a true reason. `:unavailable` means that the store failed or didn't answer
+  properly, and `:contended` that it reported at least 10 conflicts in a row. `verify` doesn't panic
+  unless your clock or store does.
+- Each success moves the skew one step toward the code's step, if it isn't there already, but never
+  past `max_skew`.
+- A code has exactly the configured number of digits. They're the last digits, with leading zeros,
+  of the number that RFC 4226 takes from the HMAC of the step. Our HMAC-SHA-1 is only tested.
+- Codes are compared by a function that the compiler doesn't let branch on their bytes. That's about
+  the source, and only that comparison. No test measures timing.
+
+Wrong guesses:
 - A miss adds one to the count. At the limit or above, it locks the user for the first wait, doubled
   for each miss beyond the limit and cut to the longest wait. It changes nothing else. A success
   clears the count and the lock. (A count stops at the largest Int, and a lock at the last Moment.)
 - During a lock, no code is compared or accepted, and each is refused with the lock's end.
-- In any run of checks with one limit, up to the first success, each guess that's answered beyond
-  the limit's count comes at least the shorter of the two waits after the one before. A run with no
-  success leaves the skew and the used steps alone, and any lock that it starts is over by the
-  longest wait after its latest check.
-- `status` saves nothing, and reports the count, tries and lock of the enrolment that it loaded.
-  `unlock` only saves that enrolment with its count and lock cleared, over the same revision.
-- `remove` succeeds exactly when the store says that it has saved the removal. It only asks to save
-  the given user's row, over the revision that it loaded, with no seed (even an encrypted one), no
-  skew, misses or lock, and just the used steps that they had.
-- `verify`, `status`, `unlock` and `remove` refuse a user as `:not_enrolled` exactly when the row
-  that they last loaded is missing or has no seed, and never ask to save over such a row. After a
-  removal, no run of checks and unlocks lets a code in.
-- Each success moves the skew one step toward where the code landed, unless it's already there or at
-  `max_skew`.
-- A code has exactly the configured number of digits. They're the last digits, with leading zeros,
-  of the number that RFC 4226 takes from the HMAC of the step. Our HMAC-SHA-1 is only tested.
-- Enrolling saves only for the given user, in the given format. It starts with no skew, and with
-  just the used steps that the user has had with the same step length and fingerprint, which is an
-  HMAC under the seed. So a used step is still used whenever the same seed, hash and step length
-  come back, whatever was enrolled or removed in between. It keeps the count and the lock if the
-  step length and fingerprint are the user's current ones, and otherwise clears them, as it always
-  does after a removal. Getting the seed from the caller's base32 is only tested.
+- Once a guesser has had the limit's number of misses, they have to wait before each further miss or
+  a success, for at least the shorter of the two waits. That's for checks that all use one limit,
+  until something clears the count.
+- A guesser who doesn't get in leaves the skew and the used steps alone. Any lock that they start
+  ends within the longest wait of the latest time that their checks read from the clock.
+- `status` saves nothing, and reports the user's count, tries and lock. `unlock` changes nothing but
+  the count and the lock, which it clears.
+
+Enrolling, removing and storing:
+- Enrolling saves only for the given user, in the given format, and with no skew. Getting the seed
+  from the caller's base32 is only tested.
+- A used step is still used whenever the same seed, hash and step length come back, whatever was
+  enrolled or removed in between. An enrolment starts with no other used steps. Seeds are told apart
+  by a fingerprint, which is an HMAC under the seed.
+- Enrolling the user's current seed, hash and step length keeps the count and the lock. Any other
+  enrolment clears them, as does every enrolment after a removal.
+- `remove` succeeds exactly when the store has saved the removal. The row that it saves has no seed
+  (even an encrypted one), skew, misses or lock, and just the used steps that the user had.
+- `verify`, `status`, `unlock` and `remove` refuse a user as `:not_enrolled` exactly when their row
+  is missing or has no seed, and never save over such a row. After a removal, no run of checks and
+  unlocks lets a code in.
+- `verify`, `unlock` and `remove` only ask to save the given user's row, over the revision that they
+  loaded.
 - If `from_bytes` reads what `to_bytes` wrote, the skew, the format, the count, the lock and the
   used steps, including earlier seeds', are as they were. That the seed is too is only tested. A
   removed user's row can always be written and read, and comes back with no seed.
-- Comparing a code with a right one calls a function that the compiler doesn't let branch on their
-  bytes. That's about the source, and only that comparison. No test measures timing.
 
-The proofs are about one call at a time, and take the store at its word. It has to return what was
-last saved, never reuse a user's revision, and compare and save in one step. They also assume the
-library's claims, and that memory doesn't run out.
+Where the proofs stop:
+- They cover calls that come one after another. Races are only tested.
+- They take the store at its word. It has to return what was last saved, never reuse a user's
+  revision, and compare and save in one step.
+- They only limit guesses whose misses are saved. **A store that saves a sign-in but refuses a miss
+  gives a guesser unlimited tries.** A limit on a row's size can do that (see REVIEWS.md).
+- It's steps that are used up, and not digits. A used code can come round again by chance, or if the
+  same seed is enrolled with a longer step.
+- They assume the library's claims, and that memory doesn't run out.
 
 The compiler refuses a caller's attempt to read, print, log or encode an enrolled seed, or to change
 an enrolment's fields.
@@ -195,7 +208,7 @@ an enrolment's fields.
 - That the codes are those of the examples in RFC 4226 and RFC 6238, that sha1.stet is HMAC-SHA-1,
   and that seeds are read as apps read them.
 - That callers who race, or meet a failing store, get a code accepted at most once, and no more
-  guesses than the limit allows.
+  guesses than the limit allows. The tests' stores fail for right and wrong codes alike.
 - That calls which race with a removal don't undo it, and that the encrypted seed is then nowhere in
   the store's bytes.
 - That other callers' misses don't make a call fail as `:contended`.
