@@ -57,3 +57,66 @@ None of this found a bug.
 
 One oddity in the demo: a user who's named like another's temporary file, as in
 `.di.08915707b53bb12e.saving~`, is deleted by that user's next save. No real name looks like that.
+
+## 2027-01-07, second review, of c7b826f
+The code hasn't changed since the review above, so its bug and its questions are still open.
+
+### Bug: with a store that ignores case in names, an encrypted enrolment can't be used or removed
+**Input.** The store keeps `to_bytes()`, and takes `Ann` and `ann` for one user, as a column of
+e-mail addresses often does. To make one, put `{user.lower_ascii()}` for `{user}` in the three paths
+in a copy of the demo. Enrol `Ann` with GEZDGNBVGY3TQOJQGEZDGNBVGY3TQOJQ. Then, as `ann`, ask for
+her status, check her right code, unlock her, remove her and enrol her again.
+
+**Right answer.** Each call works. NOTES.md says "User names are compared exactly as the store
+compares them". With `enrol` and a store in memory that ignores case, `ann` does sign in and is
+removed.
+
+**What it did.** Enrolling succeeded, and then all five calls failed as `:unavailable`, with "the
+stored seed is damaged, or is for another user or storage key". Her code was then **still accepted**
+for `Ann`. So a help desk that spells her name another way can't remove a lost phone, and is told
+that the store failed.
+
+It's worse if the store gives `from_bytes` the row's own name, `ann`. Enrolling `Ann` still
+succeeded, but the five calls then failed **under both spellings**, so no call can mend that row.
+The comment on `from_bytes` does ask for the user "that it was enrolled with", but nothing tells a
+service that it has to settle on one spelling before it calls the package.
+
+### For the owner to decide
+README.md or NOTES.md names each of these gaps, and the review above didn't list them. Times and
+codes are those of the ticket's cases.
+- **A storage key that leaks can't simply be replaced.** A sign-in leaves the ciphertext as it was,
+  and no call encrypts a seed again or gives it back. With a new key, `enrol` failed too. So moving
+  to one means giving every user a new seed.
+- **The default hash shuts out an app that only uses SHA-1.** Enrolling succeeded, and the app's
+  881794 was a miss five times, which locked Ann. Nothing hints at why.
+- **A guesser gets four more tries after each of the user's sign-ins.** Over 100 sign-ins that was
+  400 guesses, with no lock, and `status` then showed no misses.
+- **33 wrong codes keep a user locked for a whole day,** if each is sent as the last lock ends.
+- **A sign-in while both clocks are fast uses up the steps in between.** Ann signed in with the
+  server and her phone a day ahead. With both put right, her codes were `:already_used`, even 23
+  hours later. `unlock`, `remove` and enrolling the same seed didn't help.
+- **The same seed after a removal isn't as for a new user** (the open question in NOTES.md). After
+  107972 was accepted, the unused 881794 was refused as `:already_used`.
+- **One check with a wider window doesn't mend a phone that was put right.** With a skew of 5, a
+  width of 10 let Ann in, but her next code at the default width was a miss.
+- **A slow removal can remove the user's new phone.** Ann was enrolled with the other seed between
+  a removal's load and its save. Both calls succeeded, and 957882 was refused as not enrolled.
+- **A seed that was cut short is accepted, and can be worked out without the key.** After enrolling
+  JBSWY, a sign-in and a removal, a search found that seed from the row's fingerprint in 23 s.
+- **Putting an old row back undoes a removal.** The code that she had used since was accepted again.
+
+### What else was tried
+None of this found a bug.
+- Threads on four cores sharing one store, in a project that added the package. There were 5,000
+  rounds each of 16 copies of one code, of 40 guesses, and of removals among checks and either
+  unlocks or enrolments. No code got in twice, the guessers got exactly five tries, only an
+  enrolment undid a removal, and no call was `:contended`.
+- Demos built from four earlier commits, sharing a folder with today's, in both directions. Each
+  read or refused the other's rows as README.md says, and used codes stayed used.
+- The demo with its store locked for 4 s and for 7 s, short keys, names that aren't UTF-8 or are up
+  to 256 bytes long, and seeds pasted with line breaks, dashes or a byte order mark.
+- Getting a seed out through `--record`, or through a Python host that provides the store. Neither
+  builds.
+- A wrapper built as a Python library, against Python's HMAC, with 2,000 random seeds, formats and
+  times. JavaScript and WebAssembly weren't run.
+- A lock at the last Moment, and a limit that's lowered between checks.
