@@ -179,3 +179,13 @@ pub fn after_restart(was: Enrolment, user: Str, storage_key: keys.Key) -> Enrolm
 
   enrolments.from_bytes(was.to_bytes(), user, storage_key)
 }
+
+// No code changes the size of the user's row. So a store that has room for a sign-in has room for a
+// miss in its place, whichever version saved the row that was loaded.
+pub fn growth_of_row(edit user: Enrolment, attempt: Attempt) -> Int {
+  claim if succeeds { result == 0 }
+
+  size = user.to_bytes().size
+  _ = is_accepted(edit user, attempt)
+  user.to_bytes().size - size
+}
