@@ -29,6 +29,7 @@
 13. Nothing but an enrolment undoes a removal, not even a check or an unlock that was already under
     way.
 14. A removal leaves no copy of my seed in the store, even an encrypted one.
+15. No limit on the size of my row gives anyone extra guesses at my code.
 
 ## Other rules
 - A lock's length comes from the count and the settings of the check that starts it: the first wait,

@@ -109,11 +109,23 @@ has both that key and the stored bytes can decrypt the seed. To use it, put `may
 package's entry in your package.stet. The rest of the package needs no grants.
 
 An enrolment also has a fingerprint and the last used step of each earlier seed that the user signed
-in with, which take about 50 bytes a seed. Those aren't encrypted, and nothing in the bytes but the
-seed is protected from being changed, including the count of misses and the lock. What earlier
-versions wrote can still be read. They refuse a removed user's row as damaged, and those from before
-the limit on guesses refuse every row, so servers that share a store have to be upgraded together.
+in with. Those aren't encrypted, and nothing in the bytes but the seed is protected from being
+changed, including the count of misses and the lock. What earlier versions wrote can still be read.
+They refuse this version's rows as damaged, so servers that share a store have to be upgraded
+together.
 
+### How much room a row needs
+Allow **120 bytes, plus one for each letter of the base32 seed, plus 60 for each other seed** that
+the user has ever signed in with. The same seed with another hash or step length counts as another.
+So a user whose only seed has 32 letters needs 152 bytes. If your storage key has an ID in a key set,
+allow for that too.
+
+A row is the same size after a right code as after a wrong one, so in a store that's too small both
+fail as `:unavailable`. Earlier versions' rows are smaller, and grow when they're next saved, so
+**check your store's limit before you upgrade.** Apply any limit to the size of the bytes, and not
+to a size that depends on what's in them, as it does once they're compressed or escaped.
+
+### The demo
 demo/main.stet is a command with such a store. With an app that has the same seed and uses SHA-256:
 
     stet build demo/main.stet -o tmp/demo && cd tmp
@@ -169,6 +181,8 @@ Wrong guesses:
   until something clears the count.
 - A guesser who doesn't get in leaves the skew and the used steps alone. Any lock that they start
   ends within the longest wait of the latest time that their checks read from the clock.
+- No check changes the size of what `to_bytes` writes. So under any limit on that size, a store has
+  room for a sign-in only if it has room for a miss in its place.
 - `status` saves nothing, and reports the user's count, tries and lock. `unlock` changes nothing but
   the count and the lock, which it clears.
 
@@ -195,8 +209,8 @@ Where the proofs stop:
 - They cover calls that come one after another. Races are only tested.
 - They take the store at its word. It has to return what was last saved, never reuse a user's
   revision, and compare and save in one step.
-- They only limit guesses whose misses are saved. **A store that saves a sign-in but refuses a miss
-  gives a guesser unlimited tries.** A limit on a row's size can do that (see REVIEWS.md).
+- They only limit guesses whose misses are saved. A store that goes by what's in a row, and saves a
+  sign-in but refuses a miss, gives a guesser unlimited tries.
 - It's steps that are used up, and not digits. A used code can come round again by chance, or if the
   same seed is enrolled with a longer step.
 - They assume the library's claims, and that memory doesn't run out.
@@ -208,7 +222,8 @@ an enrolment's fields.
 - That the codes are those of the examples in RFC 4226 and RFC 6238, that sha1.stet is HMAC-SHA-1,
   and that seeds are read as apps read them.
 - That callers who race, or meet a failing store, get a code accepted at most once, and no more
-  guesses than the limit allows. The tests' stores fail for right and wrong codes alike.
+  guesses than the limit allows.
+- That the room given above is enough for a row. That's without a key set.
 - That calls which race with a removal don't undo it, and that the encrypted seed is then nowhere in
   the store's bytes.
 - That other callers' misses don't make a call fail as `:contended`.

@@ -18,6 +18,7 @@ StorageError is Shown {
   }
 }
 
+// What a row holds. Earlier versions' rows are just the bytes of this.
 data Stored {
   seed: EncryptedSeed?,  // It's none if the user has been removed.
   digits: Digits,
@@ -30,12 +31,68 @@ data Stored {
 
 Stored is Bytes
 
+// The part of a row that no check changes.
+data Settled {
+  seed: EncryptedSeed?,
+  digits: Digits,
+  step_length: StepLength,
+  retired: Map<Series, Step>,
+}
+
+Settled is Bytes
+
+// A row is this byte, then eight bytes each for the skew, the last step, the count and the lock's
+// end, and then a Settled. What a check can change has to have a fixed size, or a store might have
+// room for a sign-in and none for a miss.
+const marker: u8 = 0xff
+
+// Stands for none in those eight bytes. No step or Moment is this low.
+const absent = Int.min_value()
+
+fn Stored.to_row(self) -> List<u8> {
+  var row: List<u8> = [marker]
+  row.put_be64(u64.wrap(@skew))
+  row.put_be64(u64.wrap(@last_step else absent))
+  row.put_be64(u64.wrap(@lockout.misses))
+  row.put_be64(u64.wrap(@lockout.end?.micros() else absent))
+  row + bytes.encode(Settled {
+    seed: @seed,
+    digits: @digits,
+    step_length: @step_length,
+    retired: @retired,
+  })
+}
+
+fn Stored.from_row(row: [u8]) -> Stored? {
+  if row.first() != marker { return bytes.try_decode<Stored>(row) }
+
+  skew = try number_at(row, 1)
+  last_step = try number_at(row, 9)
+  misses = try number_at(row, 17)
+  end = try number_at(row, 25)
+  settled = try bytes.try_decode<Settled>(row[33..])
+  Stored {
+    seed: settled.seed,
+    digits: settled.digits,
+    step_length: settled.step_length,
+    skew: try Skew.of(skew),
+    last_step: if last_step == absent { none } else { try Step.of(last_step) },
+    retired: settled.retired,
+    lockout: Lockout {
+      misses: try lockouts.Count.of(misses),
+      end: if end == absent { none } else { try Moment.checked_from_micros(end) },
+    },
+  }
+}
+
+fn number_at(row: [u8], at: Int) -> Int? { Int.wrap(try row.be64(at)) }
+
 // Only the seed is encrypted. The rest, such as the used steps and earlier seeds' fingerprints, is
 // as safe as the store keeps it.
 pub fn Enrolment.to_bytes(self) -> List<u8> fails StorageError {
   encrypted = @seed?.encrypted()
   if encrypted is none and not @is_removed() { fail :not_encrypted }
-  bytes.encode(Stored {
+  Stored {
     seed: encrypted,
     digits: @digits,
     step_length: @step_length,
@@ -43,12 +100,12 @@ pub fn Enrolment.to_bytes(self) -> List<u8> fails StorageError {
     last_step: @last_step,
     retired: @retired,
     lockout: @lockout,
-  })
+  }.to_row()
 }
 
 pub fn from_bytes(encoded: [u8], user: Str, storage_key: keys.Key) -> Enrolment
     fails StorageError | KeyUnavailable {
-  stored = bytes.try_decode<Stored>(encoded) else fail StorageError.damaged
+  stored = Stored.from_row(encoded) else fail StorageError.damaged
   var seed: Seed? = none
   if stored.seed is some(encrypted) {
     seed = seeds.decrypt(encrypted, user, storage_key) else fail StorageError.cannot_decrypt

@@ -76,9 +76,13 @@ def current_step(seconds=30):
     return int(time.time()) // seconds
 
 
-def forbid_writing():
+def limit_files(size):
     signal.signal(signal.SIGXFSZ, signal.SIG_IGN)
-    resource.setrlimit(resource.RLIMIT_FSIZE, (0, 0))
+    resource.setrlimit(resource.RLIMIT_FSIZE, (size, size))
+
+
+def forbid_writing():
+    limit_files(0)
 
 
 with tempfile.TemporaryDirectory() as folder:
@@ -187,6 +191,17 @@ with tempfile.TemporaryDirectory() as folder:
     right = run("verify", "flo", code_for(current_step()), preexec_fn=forbid_writing)
     assert wrong == right and wrong[0] == 1 and wrong[1].endswith(UNAVAILABLE), (wrong, right)
     assert run("status", "flo") == (0, NO_MISSES)
+
+    # If there's just room for a sign-in, there's room for five misses and their lock.
+    assert run("enrol", "ida", stdin=seed_text) == (0, "enrolled")
+    assert run("verify", "ida", code_for(current_step())) == (0, "accepted")
+    room = Path(folder, "enrolments/ida").stat().st_size
+    for _ in range(5):
+        assert run("verify", "ida", guess, preexec_fn=lambda: limit_files(room)) == (1, WRONG)
+    assert run("status", "ida")[1].startswith("misses: 5, tries left: 0, locked")
+
+    # That room is within what README.md gives, apart from the demo's revision.
+    assert room - 8 <= 120 + len(seed_text), room
 
     # A hundred processes that guess at once get five tries between them.
     began = time.time()

@@ -1,9 +1,11 @@
 // Stores that limit the size of a row.
 
+import codec
 import keys { Keys }
-import timecode { Limit, Store, Time, app_code, verify }
+import timecode { Format, Limit, Refusal, Store, Time, app_code, verify }
 import ./byte_store {
   ByteStore, earlier_new_row, earlier_row_with_misses, enrol_ann, fake_keys, format, from_hex, seed,
+  storage_key,
 }
 
 with Keys, keys.KeyChecks = fake_keys(), Time = timecode.FakeTime {}, Store = ByteStore {}
@@ -65,4 +67,31 @@ test "a right code gets in only if a wrong one in its place would have been coun
   Store.put("Ann", row)
   expect verify("Ann", "000000", limit: limit) fails :wrong
   expect timecode.status("Ann").misses == count + 1
+}
+
+// The room that README.md gives for a row.
+fn room_for(letters: Str, earlier_seeds: Int) -> Int { 120 + letters.size + 60 * earlier_seeds }
+
+test "in the room that README.md gives, Ann is locked, unlocked and let in" {
+  Store.size_limit = room_for(seed, 0)
+  Store.put("Ann", row_for(each(Start.enrolled, Start.enrolled_earlier)))
+  for guess in 0..5 { expect verify("Ann", guess.zero_pad(6)) fails :wrong }
+  expect verify("Ann", "881794") fails Refusal.locked(Time.now() + 1m)
+  timecode.unlock("Ann")
+  expect verify("Ann", "881794") succeeds
+}
+
+test "that room is enough for any seed, format and earlier seeds, and for a removal" {
+  seed_size = each(10, 11, 12, 20, 151, 50_000)
+
+  // The shortest steps have the largest numbers.
+  widest = Format { digits: 8, step_length: each(1us, 30s, 8760h * 18_000) }
+  Time.advance(8760h * 17_000)
+  for earlier_seeds in 0..14 {
+    letters = codec.base32(List.filled(seed_size, u8(earlier_seeds + 1))).trim_chars("=")
+    Store.size_limit = room_for(letters, earlier_seeds)
+    timecode.enrol_encrypted("Ann", letters, storage_key(), widest)
+    verify("Ann", app_code(letters, Time.now(), widest))
+    expect timecode.remove("Ann") succeeds
+  }
 }
