@@ -6,6 +6,7 @@ import timecode { Enrolment, Format, Revision, Store }
 
 // When each test begins, this seed's code is 881794. Its last was 363154, and its next is 107972.
 pub const seed = "GEZDGNBVGY3TQOJQGEZDGNBVGY3TQOJQ"
+pub const other_seed = "JBSWY3DPEHPK3PXP"  // Its code is 957882.
 pub const format = Format { hash: :sha1 }
 
 pub fn fake_keys() -> FakeKeys {
@@ -16,29 +17,38 @@ pub fn storage_key() -> keys.Key { Keys.get("STORAGE_KEY") else panic("the test 
 
 pub fn enrol_ann() { timecode.enrol_encrypted("Ann", seed, storage_key(), format) }
 
+// A store that ignores case may read a row under the caller's spelling, or under its own.
+pub type Spelling = exact | callers | lower_case
+
 pub data ByteStore {
   size_limit: Int? = none,
+  spelling: Spelling = :exact,
   rows: Map<Text, (List<u8>, Revision)> = Map(),
   latest_revision: Revision = 0,
 }
 
+fn ByteStore.row_name(self, user: Str) -> Text {
+  if @spelling is :exact { user } else { user.lower_ascii() }
+}
+
 pub fn ByteStore.row(self, user: Str) -> List<u8> {
-  copy (@rows.get(user) else panic("the user has a row")).0
+  copy (@rows.get(@row_name(user)) else panic("the user has a row")).0
 }
 
 pub fn ByteStore.put(edit self, user: Str, take row: List<u8>) {
   @latest_revision += 1
-  @rows[user] = (row, @latest_revision)
+  @rows[@row_name(user)] = (row, @latest_revision)
 }
 
 pub ByteStore is Store {
   fn load(self, user: Str) -> Store.load {
-    (row, revision) = @rows.get(user) else return :missing
-    :found(timecode.from_bytes(row, user, storage_key()) catch _ { return :failed }, revision)
+    (row, revision) = @rows.get(@row_name(user)) else return :missing
+    name: Text = if @spelling is :lower_case { @row_name(user) } else { user }
+    :found(timecode.from_bytes(row, name, storage_key()) catch _ { return :failed }, revision)
   }
 
   fn save(edit self, user: Str, take enrolment: Enrolment, expected: Revision?) -> Store.save {
-    if @rows.get(user)?.1 != expected { return :conflict }
+    if @rows.get(@row_name(user))?.1 != expected { return :conflict }
     row = enrolment.to_bytes() catch _ { return :failed }
     if @size_limit is some(limit) and row.size > limit { return :failed }
     @put(user, row)
