@@ -27,7 +27,7 @@ pub data ByteStore {
   latest_revision: Revision = 0,
 }
 
-fn ByteStore.row_name(self, user: Str) -> Text {
+pub fn ByteStore.row_name(self, user: Str) -> Text {
   if @spelling is :exact { user } else { user.lower_ascii() }
 }
 

@@ -19,3 +19,45 @@ test "in a store that ignores case, every call works under every spelling" {
   enrol_encrypted("aNN", other_seed, storage_key(), format)
   expect verify("Ann", "957882") succeeds
 }
+
+test "another user's bytes, copied over Ann's, don't sign anyone in as her" {
+  (spelling, other) =
+    each((Spelling.exact, "ann"), (Spelling.callers, "bob"), (Spelling.lower_case, "bob"))
+
+  Store.spelling = spelling
+  enrol_ann()
+  enrol_encrypted(other, other_seed, storage_key(), format)
+  Store.put("Ann", Store.row(other))
+  expect verify("Ann", "957882") fails :unavailable
+}
+
+// Each pair differs as a letter's cases do, but only the first two are ASCII letters.
+const pairs = [("a", "A"), ("k", "K"), ("`", "@"), ("é", "É"), ("k", "\u{212a}")]
+
+type Pair = Int where 0 <= it < 5
+data Letter { pair: Pair, is_upper_at_enrolment: Bool, is_upper_later: Bool }
+type Letters = List<Letter> where it.size <= 4
+
+fn spell(pair: Pair, is_upper: Bool) -> Str {
+  if is_upper { pairs[pair].1 } else { pairs[pair].0 }
+}
+
+test "a row works for just the names that its store takes for one user" (
+  spelling: Spelling,
+  letters: Letters,
+  has_suffix: Bool,
+) {
+  enrolled = letters.map(letter => spell(letter.pair, letter.is_upper_at_enrolment)).join("")
+  var asked = letters.map(letter => spell(letter.pair, letter.is_upper_later)).join("")
+  if has_suffix { asked.add(" ") }
+  Store.spelling = spelling
+  enrol_encrypted(enrolled, other_seed, storage_key(), format)
+  if Store.rows.has(Store.row_name(asked)) {
+    expect verify(asked, "957882") succeeds
+    expect verify(enrolled, "957882") fails :already_used
+    expect timecode.remove(asked) succeeds
+  } else {
+    Store.put(asked, Store.row(enrolled))
+    expect verify(asked, "957882") fails :unavailable
+  }
+}
