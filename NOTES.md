@@ -30,6 +30,7 @@
     way.
 14. A removal leaves no copy of my seed in the store, even an encrypted one.
 15. No limit on the size of my row gives anyone extra guesses at my code.
+16. Another user's encrypted seed, copied into my row, never signs anyone in as me.
 
 ## Other rules
 - A lock's length comes from the count and the settings of the check that starts it: the first wait,
@@ -53,7 +54,7 @@
 - A seed's used steps are kept apart for each hash and step length. An earlier seed's fingerprint is
   never dropped, so a service should limit how often a user can re-enrol.
 - Digits, step length and hash are fixed at enrolment, since the app's are. The width is per call.
-- User names are compared exactly as the store compares them.
+- User names go to the store as they're given.
 - Steps count from the start of 1970, and there are none before it.
 - If the store fails or times out, the code isn't accepted, though it may have been used up or
   counted as a miss. Likewise a removal that fails may have been saved, and then trying it again is

@@ -59,7 +59,7 @@ fn main() {
 | `unlock(user)` | Clears the user's count of misses and any lock, and nothing else. |
 | `remove(user)` | Removes the user's authenticator, so that they aren't enrolled. |
 | `enrol_encrypted(user, seed, key, format)` | Enrols a user for a store that outlives the program. |
-| `enrolment.to_bytes()`, `from_bytes(bytes, user, key)` | Let such a store write and read an enrolment. |
+| `enrolment.to_bytes()`, `from_bytes(bytes, user, key, names)` | Let such a store write and read an enrolment. |
 
 | Setting | Default | Values |
 |-|-|-|
@@ -108,17 +108,31 @@ A sealed seed can't be written anywhere, so a store that uses files or a databas
 has both that key and the stored bytes can decrypt the seed. To use it, put `may use keys` below the
 package's entry in your package.stet. The rest of the package needs no grants.
 
-An enrolment also has a fingerprint and the last used step of each earlier seed that the user signed
-in with. Those aren't encrypted, and nothing in the bytes but the seed is protected from being
-changed, including the count of misses and the lock. What earlier versions wrote can still be read.
-They refuse this version's rows as damaged, so servers that share a store have to be upgraded
-together.
+An enrolment also has the user's name, and a fingerprint and the last used step of each earlier seed
+that they signed in with. Those aren't encrypted, and nothing in the bytes but the seed is protected
+from being changed, including the count of misses and the lock. What earlier versions wrote can
+still be read. They refuse this version's rows as damaged, so servers that share a store have to be
+upgraded together.
+
+### Names
+A seed is encrypted for its user, so a copy of it in someone else's row can't be read. Names are
+exact, unless your store says that it ignores case:
+
+    timecode.from_bytes(bytes, user, key, names: :ignore_case)
+
+Names that differ only in the case of ASCII letters are then one user, and `user` can be the
+caller's spelling or the store's own. Only say so if it's true, or `ann`'s seed would work in a row
+of `Ann`'s.
+- **If your store equates any other spellings,** such as `É` and `é`, or a name with a space after it,
+  settle on one spelling before you call this package.
+- A seed that an earlier version encrypted only works if `from_bytes` is given the spelling that it
+  was enrolled with, until its row is next saved. So if you have such rows, pass the caller's spelling.
 
 ### How much room a row needs
-Allow **120 bytes, plus one for each letter of the base32 seed, plus 60 for each other seed** that
-the user has ever signed in with. The same seed with another hash or step length counts as another.
-So a user whose only seed has 32 letters needs 152 bytes. If your storage key has an ID in a key set,
-allow for that too.
+Allow **125 bytes, plus the bytes of the user's name, plus one for each letter of the base32 seed,
+plus 60 for each other seed** that the user has ever signed in with. The same seed with another hash
+or step length counts as another. So `Ann`, whose only seed has 32 letters, needs 160 bytes. If your
+storage key has an ID in a key set, allow for that too.
 
 A row is the same size after a right code as after a wrong one, so in a store that's too small both
 fail as `:unavailable`. Earlier versions' rows are smaller, and grow when they're next saved, so
@@ -126,7 +140,8 @@ fail as `:unavailable`. Earlier versions' rows are smaller, and grow when they'r
 to a size that depends on what's in them, as it does once they're compressed or escaped.
 
 ### The demo
-demo/main.stet is a command with such a store. With an app that has the same seed and uses SHA-256:
+demo/main.stet is a command with such a store. It takes names as exact, so it needs a file system
+that does too. With an app that has the same seed and uses SHA-256:
 
     stet build demo/main.stet -o tmp/demo && cd tmp
     export STORAGE_KEY=$(head -c 32 /dev/urandom | base64)
@@ -230,6 +245,7 @@ an enrolment's fields.
 - The default limit.
 - That a seed is stored only as ciphertext, comes back whole, and can't be read for another user or
   with another key. So a used code stays used if its seed is enrolled again after a restart.
+- That in a store that ignores case, an encrypted seed works under every spelling of its user's name.
 - That different seeds have different fingerprints, so that a new one starts afresh.
 - That enrolments which earlier versions wrote can still be read, and removed.
 - The demo's store, and the fakes.

@@ -3,7 +3,7 @@
 import keys
 import ./enrolments { Enrolment, Format, Refusal }
 import ./lockouts { Limit }
-import ./seeds { Seed, Step }
+import ./seeds { Names, Seed, Step }
 
 pub data Attempt { code: Text, now: Moment, width: Size, limit: Limit }
 pub type Event = attempt(Attempt) | enrolment(Seed, Format) | unlock | removal
@@ -164,7 +164,7 @@ pub fn after_guesses(was: Enrolment, guesses: [Attempt], free_at: Moment) -> Enr
 
 // A restart can't bring a used step back, forget a miss or a lock, undo a removal, or change the
 // skew or the format.
-pub fn after_restart(was: Enrolment, user: Str, storage_key: keys.Key) -> Enrolment {
+pub fn after_restart(was: Enrolment, user: Str, storage_key: keys.Key, names: Names) -> Enrolment {
   claim if succeeds {
     result.has_seed() == was.has_seed()
       and result.last_step == was.last_step
@@ -177,7 +177,7 @@ pub fn after_restart(was: Enrolment, user: Str, storage_key: keys.Key) -> Enrolm
   claim never (fails enrolments.StorageError.damaged)
   claim if not was.has_seed() { succeeds }
 
-  enrolments.from_bytes(was.to_bytes(), user, storage_key)
+  enrolments.from_bytes(was.to_bytes(), user, storage_key, names)
 }
 
 // No code changes the size of the user's row. So a store that has room for a sign-in has room for a

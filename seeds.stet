@@ -35,9 +35,14 @@ pub type Seed {
   // This is only ever made while the seed is imported. If it could be made later, anyone who held a
   // Seed could read it back by choosing the storage key.
   ciphertext: Text? = none,
+  user: Text? = none,  // The name that the ciphertext is for, as it was spelled then.
 }
 
-pub data EncryptedSeed { ciphertext: Text, hash: Hash }
+// Earlier versions didn't save the user.
+pub data EncryptedSeed { ciphertext: Text, hash: Hash, user: Text? = none }
+
+// How a store compares users' names. One that ignores case only does so for ASCII letters.
+pub type Names = exact | ignore_case
 
 // The storage key is too short, is used for something else, or didn't answer.
 pub type KeyUnavailable {}
@@ -60,22 +65,33 @@ pub fn storable_from_base32(text: Str, hash: Hash, user: Str, storage_key: keys.
     fails InvalidSeed | KeyUnavailable {
   key = decode(text)
   :ok(ciphertext) = keys.Keys.seal(storage_key, context(user), key) else fail KeyUnavailable {}
-  Seed { key: Frozen.of(Hidden(key)), hash, ciphertext }
+  Seed { key: Frozen.of(Hidden(key)), hash, ciphertext, user }
 }
 
 internal fn Seed.encrypted(self) -> EncryptedSeed? {
-  EncryptedSeed { ciphertext: try @ciphertext, hash: @hash }
+  EncryptedSeed { ciphertext: try @ciphertext, hash: @hash, user: @user }
 }
 
 // Returns none if the seed was encrypted for another user or with another key, or has been changed.
-pub fn decrypt(seed: EncryptedSeed, user: Str, storage_key: keys.Key) -> Seed?
+pub fn decrypt(seed: EncryptedSeed, user: Str, storage_key: keys.Key, names: Names) -> Seed?
     fails KeyUnavailable {
-  bytes = keys.unseal(storage_key, context(user), seed.ciphertext) catch _ {
+  spelling = seed.spelling_of(user, names)
+  bytes = keys.unseal(storage_key, context(spelling), seed.ciphertext) catch _ {
     fail KeyUnavailable {}
   }
 
   key = try Key.of(try bytes)
-  Seed { key: Frozen.of(Hidden(key)), hash: seed.hash, ciphertext: seed.ciphertext }
+  Seed { key: Frozen.of(Hidden(key)), hash: seed.hash, ciphertext: seed.ciphertext, user: spelling }
+}
+
+// Returns the spelling of the user's name to decrypt with. The row may have been copied from
+// someone else's, so it's only trusted to say which letters are capitals.
+fn EncryptedSeed.spelling_of(self, user: Str, names: Names) -> Text {
+  if names is :ignore_case and @user is some(saved) and saved.equals_no_case_ascii(user) {
+    return saved
+  }
+
+  user
 }
 
 // Naming the user stops anyone from copying their own stored seed into someone else's row. Stored

@@ -4,7 +4,7 @@ part of enrolments
 
 import bytes { Bytes }
 import keys
-import ./seeds { EncryptedSeed, KeyUnavailable }
+import ./seeds { EncryptedSeed, KeyUnavailable, Names }
 
 pub type StorageError = not_encrypted | damaged | cannot_decrypt
 
@@ -87,8 +87,8 @@ fn Stored.from_row(row: [u8]) -> Stored? {
 
 fn number_at(row: [u8], at: Int) -> Int? { Int.wrap(try row.be64(at)) }
 
-// Only the seed is encrypted. The rest, such as the used steps and earlier seeds' fingerprints, is
-// as safe as the store keeps it.
+// Only the seed is encrypted. The rest, such as the user's name, the used steps and earlier seeds'
+// fingerprints, is as safe as the store keeps it.
 pub fn Enrolment.to_bytes(self) -> List<u8> fails StorageError {
   encrypted = @seed?.encrypted()
   if encrypted is none and not @is_removed() { fail :not_encrypted }
@@ -103,12 +103,12 @@ pub fn Enrolment.to_bytes(self) -> List<u8> fails StorageError {
   }.to_row()
 }
 
-pub fn from_bytes(encoded: [u8], user: Str, storage_key: keys.Key) -> Enrolment
+pub fn from_bytes(encoded: [u8], user: Str, storage_key: keys.Key, names: Names) -> Enrolment
     fails StorageError | KeyUnavailable {
   stored = Stored.from_row(encoded) else fail StorageError.damaged
   var seed: Seed? = none
   if stored.seed is some(encrypted) {
-    seed = seeds.decrypt(encrypted, user, storage_key) else fail StorageError.cannot_decrypt
+    seed = seeds.decrypt(encrypted, user, storage_key, names) else fail StorageError.cannot_decrypt
   }
 
   Enrolment {

@@ -19,6 +19,7 @@ pub type InvalidSeed = seeds.InvalidSeed
 pub type KeyUnavailable = seeds.KeyUnavailable
 pub type Limit = lockouts.Limit
 pub type LockingCount = lockouts.LockingCount
+pub type Names = seeds.Names
 pub type Refusal = enrolments.Refusal
 pub type Skew = enrolments.Skew
 pub type Status = lockouts.Status
@@ -113,10 +114,15 @@ pub fn enrol_encrypted(user: Str, seed: Str, storage_key: keys.Key, format: Form
   install(user, seeds.storable_from_base32(seed, format.hash, user, storage_key), format)
 }
 
-// Reads what `Enrolment.to_bytes` wrote, given the user and the key that it was enrolled with.
-pub fn from_bytes(encoded: [u8], user: Str, storage_key: keys.Key) -> Enrolment
-    fails StorageError | KeyUnavailable uses keys {
-  enrolments.from_bytes(encoded, user, storage_key)
+// Reads what `Enrolment.to_bytes` wrote, given the user and the key that it was enrolled with. A
+// store that takes "Ann" and "ann" for one user has to pass `names: :ignore_case`.
+pub fn from_bytes(
+  encoded: [u8],
+  user: Str,
+  storage_key: keys.Key,
+  names: Names = :exact,
+) -> Enrolment fails StorageError | KeyUnavailable uses keys {
+  enrolments.from_bytes(encoded, user, storage_key, names)
 }
 
 fn install(user: Str, seed: seeds.Seed, format: Format) fails StoreError {

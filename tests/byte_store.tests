@@ -44,7 +44,9 @@ pub ByteStore is Store {
   fn load(self, user: Str) -> Store.load {
     (row, revision) = @rows.get(@row_name(user)) else return :missing
     name: Text = if @spelling is :lower_case { @row_name(user) } else { user }
-    :found(timecode.from_bytes(row, name, storage_key()) catch _ { return :failed }, revision)
+    names: timecode.Names = if @spelling is :exact { :exact } else { :ignore_case }
+    enrolment = timecode.from_bytes(row, name, storage_key(), names) catch _ { return :failed }
+    :found(enrolment, revision)
   }
 
   fn save(edit self, user: Str, take enrolment: Enrolment, expected: Revision?) -> Store.save {

@@ -2,7 +2,10 @@
 
 import keys { Keys }
 import timecode { Status, Store, Time, enrol_encrypted, verify }
-import ./byte_store { ByteStore, Spelling, enrol_ann, fake_keys, format, other_seed, storage_key }
+import ./byte_store {
+  ByteStore, Spelling, earlier_new_row, enrol_ann, fake_keys, format, from_hex, other_seed,
+  storage_key,
+}
 
 with Keys, keys.KeyChecks = fake_keys(), Time = timecode.FakeTime {}, Store = ByteStore {}
 
@@ -18,6 +21,18 @@ test "in a store that ignores case, every call works under every spelling" {
   expect verify("Ann", "107972") fails :not_enrolled
   enrol_encrypted("aNN", other_seed, storage_key(), format)
   expect verify("Ann", "957882") succeeds
+}
+
+test "names are exact unless the store says otherwise" {
+  enrol_ann()
+  expect timecode.from_bytes(Store.row("Ann"), "ann", storage_key()) fails :cannot_decrypt
+}
+
+test "an earlier version's seed works under its own spelling, and under any once it's saved again" {
+  Store.spelling = :callers
+  Store.put("Ann", from_hex(earlier_new_row))
+  expect verify("Ann", "881794") succeeds
+  expect verify("ann", "107972") succeeds
 }
 
 test "another user's bytes, copied over Ann's, don't sign anyone in as her" {

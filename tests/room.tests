@@ -70,10 +70,12 @@ test "a right code gets in only if a wrong one in its place would have been coun
 }
 
 // The room that README.md gives for a row.
-fn room_for(letters: Str, earlier_seeds: Int) -> Int { 120 + letters.size + 60 * earlier_seeds }
+fn room_for(user: Str, letters: Str, earlier_seeds: Int) -> Int {
+  125 + user.size + letters.size + 60 * earlier_seeds
+}
 
 test "in the room that README.md gives, Ann is locked, unlocked and let in" {
-  Store.size_limit = room_for(seed, 0)
+  Store.size_limit = room_for("Ann", seed, 0)
   Store.put("Ann", row_for(each(Start.enrolled, Start.enrolled_earlier)))
   for guess in 0..5 { expect verify("Ann", guess.zero_pad(6)) fails :wrong }
   expect verify("Ann", "881794") fails Refusal.locked(Time.now() + 1m)
@@ -81,7 +83,8 @@ test "in the room that README.md gives, Ann is locked, unlocked and let in" {
   expect verify("Ann", "881794") succeeds
 }
 
-test "that room is enough for any seed, format and earlier seeds, and for a removal" {
+test "that room is enough for any name, seed, format and earlier seeds, and for a removal" {
+  user = "é".repeat(each(0, 1, 12, 128, 40_000))
   seed_size = each(10, 11, 12, 20, 151, 50_000)
 
   // The shortest steps have the largest numbers.
@@ -89,9 +92,9 @@ test "that room is enough for any seed, format and earlier seeds, and for a remo
   Time.advance(8760h * 17_000)
   for earlier_seeds in 0..14 {
     letters = codec.base32(List.filled(seed_size, u8(earlier_seeds + 1))).trim_chars("=")
-    Store.size_limit = room_for(letters, earlier_seeds)
-    timecode.enrol_encrypted("Ann", letters, storage_key(), widest)
-    verify("Ann", app_code(letters, Time.now(), widest))
-    expect timecode.remove("Ann") succeeds
+    Store.size_limit = room_for(user, letters, earlier_seeds)
+    timecode.enrol_encrypted(user, letters, storage_key(), widest)
+    verify(user, app_code(letters, Time.now(), widest))
+    expect timecode.remove(user) succeeds
   }
 }
