@@ -1,0 +1,35 @@
+// Seeds that are too short to enrol.
+
+import keys { Keys }
+import timecode { Store, Time, enrol, enrol_encrypted, verify }
+import ./byte_store { enrol_ann, fake_keys, format, storage_key }
+
+with timecode, Keys, keys.KeyChecks = fake_keys()
+
+fn answer_to_enrolling(seed: Str, is_encrypted: Bool) -> Text {
+  {
+    if is_encrypted {
+      enrol_encrypted("Ann", seed, storage_key(), format)
+    } else {
+      enrol("Ann", seed, format)
+    }
+  } catch timecode.InvalidSeed(reason) {
+    return "{reason}"
+  }
+
+  "enrolled"
+}
+
+test "a seed that was cut short is refused, and leaves Ann as she was" {
+  is_encrypted = each(false, true)
+  enrol_ann()
+  for short in ["AA", "JBSWY", "JBSWY3DPEHPK3PX", "JBSW Y3DP EHPK 3PX="] {
+    expect answer_to_enrolling(short, is_encrypted) == "the seed is too short"
+  }
+
+  expect answer_to_enrolling("", is_encrypted) == "the seed is empty"
+  expect answer_to_enrolling("JBSW1", is_encrypted) == "the seed isn't base32"
+  expect verify("Ann", "881794") succeeds
+  expect answer_to_enrolling("jbsw y3dp ehpk 3pxp", is_encrypted) == "enrolled"
+  expect verify("Ann", "957882") succeeds
+}
