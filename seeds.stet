@@ -125,6 +125,8 @@ internal fn secrets_are_equal(a: constant_time [u8], b: constant_time [u8]) -> c
 
 internal spec fn Seed.hash_used(self) -> Hash { @hash }
 
+internal spec fn Seed.size(self) -> Int { @revealed().size }
+
 internal spec fn Seed.has_same_key(self, other: Seed) -> Bool {
   every counter: [u8; 8] { @hmac(counter) == other.hmac(counter) }
 }

@@ -126,6 +126,9 @@ pub fn from_bytes(
 }
 
 fn install(user: Str, seed: seeds.Seed, format: Format) fails StoreError {
+  // Every enrolment comes through here. A shorter seed could be found from a code or two.
+  proved require seed.size() >= 10
+
   claim before Store.save(saved_user, next, expected) {
     saved_user == user and next.is_for(seed, format) and starts_afresh(user, next, expected)
   }

@@ -1,7 +1,8 @@
 // Seeds that are too short to enrol.
 
+import codec
 import keys { Keys }
-import timecode { Store, Time, enrol, enrol_encrypted, verify }
+import timecode { Store, Time, app_code, enrol, enrol_encrypted, verify }
 import ./byte_store { enrol_ann, fake_keys, format, storage_key }
 
 with timecode, Keys, keys.KeyChecks = fake_keys()
@@ -32,4 +33,26 @@ test "a seed that was cut short is refused, and leaves Ann as she was" {
   expect verify("Ann", "881794") succeeds
   expect answer_to_enrolling("jbsw y3dp ehpk 3pxp", is_encrypted) == "enrolled"
   expect verify("Ann", "957882") succeeds
+}
+
+type SeedSize = Int where 1 <= it <= 16
+type Padding = Int where 0 <= it <= 20
+
+test "a seed is enrolled just if it has ten bytes, however it's spaced or padded" (
+  bytes: [u8; 16],
+  size: SeedSize,
+  spaces: Padding,
+  padding: Padding,
+  is_encrypted: Bool,
+) {
+  letters = codec.base32(bytes[..size]).trim_chars("=")
+  seed = letters[..1] + " ".repeat(spaces) + letters[1..] + "=".repeat(padding)
+  answer = answer_to_enrolling(seed, is_encrypted)
+  if size >= 10 {
+    expect answer == "enrolled"
+    expect verify("Ann", app_code(letters, Time.now(), format)) succeeds
+  } else {
+    expect answer == "the seed is too short"
+    expect Store.save never called
+  }
 }
