@@ -48,7 +48,8 @@
 - The window is centred on the skew alone. A phone that's put right after drifting further than the
   width is refused, until its user re-enrols or is checked with a wider window.
 - A submitted code is exactly its ASCII digits, so one with a space in it is `:malformed`.
-- A seed may be any size but empty. Its case, spaces, padding and leftover bits are ignored.
+- A seed has no largest size. Its case, spaces, padding and leftover bits are ignored. One with no
+  whole byte is `:empty`, and one that isn't base32 is `:not_base32`, however short it is.
 - Two seeds count as the same if HMAC takes them for the same key, as it does when one just has
   extra zero bytes at its end, or one is over 64 bytes and the other is its digest.
 - A seed's used steps are kept apart for each hash and step length. An earlier seed's fingerprint is

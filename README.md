@@ -53,7 +53,7 @@ fn main() {
 
 | Call | What it does |
 |-|-|
-| `enrol(user, seed, format)` | Imports a base32 seed, in place of any that the user had. It stays sealed in memory. |
+| `enrol(user, seed, format)` | Imports a base32 seed, in place of any that the user had. It stays sealed in memory. A bad one fails with an `InvalidSeed` (`:empty`, `:not_base32` or `:too_short`), and changes nothing. |
 | `verify(user, code, width, limit)` | Returns if the code is accepted. Otherwise it fails with a `Refusal` (`:not_enrolled`, `:malformed`, `:wrong`, `:already_used` or `:locked(end)`) or a `StoreError`. |
 | `status(user, limit)` | Returns the user's `misses`, their `tries_left`, and `locked_until` if they're locked now. It changes nothing. |
 | `unlock(user)` | Clears the user's count of misses and any lock, and nothing else. |
@@ -72,6 +72,9 @@ fn main() {
 | `limit.longest_wait` | `1h` | The same range. No lock is longer, even the first. |
 
 The skew starts at 0, and stays within 10 steps either way (`max_skew`).
+
+A seed needs at least ten bytes, which is 16 letters without spaces or padding. A user whom an earlier
+version enrolled with a shorter one can still sign in and be removed, but should be given a new one.
 
 ## Wrong guesses
 A check that's refused as `:wrong` is a miss. A malformed or already used code isn't. The fifth miss
@@ -202,8 +205,9 @@ Wrong guesses:
   the count and the lock, which it clears.
 
 Enrolling, removing and storing:
-- Enrolling saves only for the given user, in the given format, and with no skew. Getting the seed
-  from the caller's base32 is only tested.
+- Enrolling saves only for the given user, in the given format, and with no skew. The seed that it
+  saves has at least ten bytes. Getting it from the caller's base32, and that ten bytes are enough to
+  be enrolled, are only tested.
 - A used step is still used whenever the same seed, hash and step length come back, whatever was
   enrolled or removed in between. An enrolment starts with no other used steps. Seeds are told apart
   by a fingerprint, which is an HMAC under the seed.

@@ -17,13 +17,14 @@ pub type Fingerprint = List<u8>
 pub type Step = Int where it >= 0
 
 // It holds none of the rejected text, since a mistyped seed is still most of a seed.
-pub type InvalidSeed = empty | not_base32
+pub type InvalidSeed = empty | not_base32 | too_short
 
 InvalidSeed is Shown {
   fn text(self) -> LogLine {
     match self {
       :empty => "the seed is empty"
       :not_base32 => "the seed isn't base32"
+      :too_short => "the seed is too short"
     }
   }
 }
@@ -53,17 +54,26 @@ KeyUnavailable is Shown {
 
 type Key = List<u8> where it.size > 0
 
+// A key that may be enrolled. Users whom earlier versions enrolled can have shorter ones.
+type NewKey = Key where it.size >= 10
+
 // No step has this counter, so a fingerprint gives away no code. Stored enrolments depend on it.
 const fingerprint_counter: [u8; 8] = [0xff; 8]
 
 pub fn from_base32(text: Str, hash: Hash) -> Seed fails InvalidSeed {
+  key: Key = decode_new(text)
+  Seed { key: Frozen.of(Hidden(key)), hash }
+}
+
+// Like `from_base32`, but takes a short seed too, as an app does. It's for the fakes' `app_code`.
+pub fn any_from_base32(text: Str, hash: Hash) -> Seed fails InvalidSeed {
   Seed { key: Frozen.of(Hidden(decode(text))), hash }
 }
 
 // Like `from_base32`, but the seed also carries a copy that's encrypted for this user.
 pub fn storable_from_base32(text: Str, hash: Hash, user: Str, storage_key: keys.Key) -> Seed
     fails InvalidSeed | KeyUnavailable {
-  key = decode(text)
+  key: Key = decode_new(text)
   :ok(ciphertext) = keys.Keys.seal(storage_key, context(user), key) else fail KeyUnavailable {}
   Seed { key: Frozen.of(Hidden(key)), hash, ciphertext, user }
 }
@@ -97,6 +107,10 @@ fn EncryptedSeed.spelling_of(self, user: Str, names: Names) -> Text {
 // Naming the user stops anyone from copying their own stored seed into someone else's row. Stored
 // seeds depend on these exact words.
 fn context(user: Str) -> Text { "timecode seed for {user}" }
+
+fn decode_new(text: Str) -> NewKey fails InvalidSeed {
+  NewKey.of(decode(text)) else fail InvalidSeed.too_short
+}
 
 // Like authenticator apps, this ignores case, spaces, padding and any bits after the last whole
 // byte. Many services make a seed from random letters, so those bits often aren't zero.

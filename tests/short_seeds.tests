@@ -3,7 +3,7 @@
 import codec
 import keys { Keys }
 import timecode { Store, Time, app_code, enrol, enrol_encrypted, verify }
-import ./byte_store { enrol_ann, fake_keys, format, storage_key }
+import ./byte_store { ByteStore, enrol_ann, fake_keys, format, from_hex, storage_key }
 
 with timecode, Keys, keys.KeyChecks = fake_keys()
 
@@ -55,4 +55,31 @@ test "a seed is enrolled just if it has ten bytes, however it's spaced or padded
     expect answer == "the seed is too short"
     expect Store.save never called
   }
+}
+
+// What the fourth version wrote under `fake_keys` for Cy, with JBSWY, and for Di, with AE. Never
+// regenerate these.
+const three_byte_row = """
+  879221f428af4392b6b1cee9ec1df182241f2248e000e000061b80c3c90182214f14b9583b4167414141414141414141
+  4141414141414141414141414141414141414141414145686c624a2d7931516a7a545a4b583868416a79684945664159
+  c07e5760
+  """
+
+const one_byte_row = """
+  879221f428af4392b6b1cee9ec1df182241f2248e000e000061b80c3c90182214f14b958384177414141414141414141
+  414141414141414141414141414141414141414141414146425f53544451425562593730756f34753836656245c07e57
+  60
+  """
+
+test "a user who already has a short seed can sign in and be removed, but can't have it back"
+    with Store = ByteStore {} {
+  (user, row, short) = each(("Cy", three_byte_row, "JBSWY"), ("Di", one_byte_row, "AE"))
+  Store.put(user, from_hex(row))
+  code = app_code(short, Time.now(), format)
+  if user == "Cy" { expect code == "092699" }
+  expect verify(user, code) succeeds
+  expect verify(user, code) fails :already_used
+  timecode.remove(user)
+  expect enrol_encrypted(user, short, storage_key(), format) fails :too_short
+  expect timecode.status(user) fails :not_enrolled
 }

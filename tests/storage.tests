@@ -33,8 +33,8 @@ test "the seed, its format, the skew and used steps all survive a restart" (form
   expect timecode.verify("ann", code) fails :already_used
 }
 
-test "a seed of any size survives a restart" {
-  text = codec.base32(List.filled_by(each(1, 10, 20, 32, 64, 65, 200), i => u8(i + 1)))
+test "a seed of any size that can be enrolled survives a restart" {
+  text = codec.base32(List.filled_by(each(10, 20, 32, 64, 65, 200), i => u8(i + 1)))
   format = Format { hash: each(timecode.Hash.all) }
   key = Keys.random()
   timecode.enrol_encrypted("ann", text, key, format)
