@@ -101,3 +101,14 @@ test "attempts agree with a model of the spec" (attempts: Attempts) {
     expect user.skew == skew and user.last_step == accepted.last()
   }
 }
+
+test "any row is read as it was written, and not at all if it's cut or has a bit flipped" (
+  stored: Stored,
+  flip: Size,
+) {
+  var row = stored.to_row()
+  expect Stored.from_row(row) == stored
+  for size in 0..row.size { expect Stored.from_row(row[..size]) is none }
+  row[flip / 8 % row.size] ^= 1 << (flip % 8)
+  expect Stored.from_row(row) is none
+}

@@ -189,3 +189,24 @@ pub fn growth_of_row(edit user: Enrolment, attempt: Attempt) -> Int {
   _ = is_accepted(edit user, attempt)
   user.to_bytes().size - size
 }
+
+pub type Bit = Int where 0 <= it < 8
+
+// A row with any one bit flipped can't be read, for anyone or with any key. So it can't let a used
+// code in again, or end a lock.
+pub fn is_read_after_flip(
+  was: Enrolment,
+  at: Size,
+  bit: Bit,
+  user: Str,
+  storage_key: keys.Key,
+  names: Names,
+) -> Bool {
+  claim if succeeds { not result }
+
+  var row = was.to_bytes()
+  if at >= row.size { return false }
+  row[at] ^= 1 << bit
+  _ = enrolments.from_bytes(row, user, storage_key, names) catch _ { return false }
+  true
+}
