@@ -31,6 +31,7 @@
 14. A removal leaves no copy of my seed in the store, even an encrypted one.
 15. No limit on the size of my row gives anyone extra guesses at my code.
 16. Another user's encrypted seed, copied into my row, never signs anyone in as me.
+17. A flipped bit in a newly saved row never lets a used code in again, or ends my lock.
 
 ## Other rules
 - A lock's length comes from the count and the settings of the check that starts it: the first wait,
@@ -65,5 +66,5 @@
 - A call gives up with `:contended` at its 10th conflict in a row. An earlier one isn't counted if
   the user's misses turn out to have risen, or a guesser could keep a right code out without a lock.
 - Enrolling and removing read the earlier enrolment first. So if the store can't load one, as when
-  its storage key is lost, both fail until that row is deleted. The user's used steps go with it, so
+  it's damaged or its storage key is lost, both fail until that row is deleted. The user's used steps go with it, so
   they need a new seed. A removed user's row needs no particular key.

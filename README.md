@@ -112,10 +112,18 @@ has both that key and the stored bytes can decrypt the seed. To use it, put `may
 package's entry in your package.stet. The rest of the package needs no grants.
 
 An enrolment also has the user's name, and a fingerprint and the last used step of each earlier seed
-that they signed in with. Those aren't encrypted, and nothing in the bytes but the seed is protected
-from being changed, including the count of misses and the lock. What earlier versions wrote can
-still be read. They refuse this version's rows as damaged, so servers that share a store have to be
-upgraded together.
+that they signed in with. Those aren't encrypted. What earlier versions wrote can still be read.
+They refuse this version's rows as damaged, so servers that share a store have to be upgraded
+together.
+
+### Damage
+A row has a checksum, even a removed user's. If any one bit is flipped or the end is cut off,
+`from_bytes` fails as `:damaged`. Your store then answers `:failed`, so every call for that user
+fails as `:unavailable`. These may go unnoticed, and can let a used code in again or end a lock:
+- Deliberate forgery. Whoever can write to the store can change anything but the seed, and mend the
+  checksum.
+- An old row that's put back, as from a backup.
+- Damage to a row that an earlier version wrote. It gets its checksum when it's next saved.
 
 ### Names
 A seed is encrypted for its user, so a copy of it in someone else's row can't be read. Names are
@@ -132,9 +140,9 @@ of `Ann`'s.
   was enrolled with, until its row is next saved. So if you have such rows, pass the caller's spelling.
 
 ### How much room a row needs
-Allow **125 bytes, plus the bytes of the user's name, plus one for each letter of the base32 seed,
+Allow **130 bytes, plus the bytes of the user's name, plus one for each letter of the base32 seed,
 plus 60 for each other seed** that the user has ever signed in with. The same seed with another hash
-or step length counts as another. So `Ann`, whose only seed has 32 letters, needs 160 bytes. If your
+or step length counts as another. So `Ann`, whose only seed has 32 letters, needs 165 bytes. If your
 storage key has an ID in a key set, allow for that too.
 
 A row is the same size after a right code as after a wrong one, so in a store that's too small both

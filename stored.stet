@@ -3,6 +3,7 @@
 part of enrolments
 
 import bytes { Bytes }
+import crc
 import keys
 import ./seeds { EncryptedSeed, KeyUnavailable, Names }
 
@@ -42,8 +43,8 @@ data Settled {
 Settled is Bytes
 
 // A row is this byte, then eight bytes each for the skew, the last step, the count and the lock's
-// end, and then a Settled. What a check can change has to have a fixed size, or a store might have
-// room for a sign-in and none for a miss.
+// end, then a Settled, and last a CRC-32 of all that. What a check can change has to have a fixed
+// size, or a store might have room for a sign-in and none for a miss.
 const marker: u8 = 0xff
 
 // Stands for none in those eight bytes. No step or Moment is this low.
@@ -55,22 +56,28 @@ fn Stored.to_row(self) -> List<u8> {
   row.put_be64(u64.wrap(@last_step else absent))
   row.put_be64(u64.wrap(@lockout.misses))
   row.put_be64(u64.wrap(@lockout.end?.micros() else absent))
-  row + bytes.encode(Settled {
-    seed: @seed,
-    digits: @digits,
-    step_length: @step_length,
-    retired: @retired,
-  })
+  with_checksum(
+    row + bytes.encode(Settled {
+      seed: @seed,
+      digits: @digits,
+      step_length: @step_length,
+      retired: @retired,
+    })
+  )
 }
 
 fn Stored.from_row(row: [u8]) -> Stored? {
-  if row.first() != marker { return bytes.try_decode<Stored>(row) }
+  // An earlier version's row begins as any record does, and has no checksum. Every such byte is at
+  // least two bits from the marker, so a flipped bit can't make a row pass for one of those.
+  if row.first() is some(0x80..=0x9f) { return bytes.try_decode<Stored>(row) }
 
-  skew = try number_at(row, 1)
-  last_step = try number_at(row, 9)
-  misses = try number_at(row, 17)
-  end = try number_at(row, 25)
-  settled = try bytes.try_decode<Settled>(row[33..])
+  contents = try without_checksum(row)
+  if contents.first() != marker { return none }
+  skew = try number_at(contents, 1)
+  last_step = try number_at(contents, 9)
+  misses = try number_at(contents, 17)
+  end = try number_at(contents, 25)
+  settled = try bytes.try_decode<Settled>(contents[33..])
   Stored {
     seed: settled.seed,
     digits: settled.digits,
@@ -85,7 +92,17 @@ fn Stored.from_row(row: [u8]) -> Stored? {
   }
 }
 
-fn number_at(row: [u8], at: Int) -> Int? { Int.wrap(try row.be64(at)) }
+fn number_at(contents: [u8], at: Int) -> Int? { Int.wrap(try contents.be64(at)) }
+
+fn with_checksum(take contents: List<u8>) -> List<u8> {
+  contents.put_be32(crc.crc32(0, contents))
+  contents
+}
+
+fn without_checksum(row: [u8]) -> [u8]? {
+  contents = try row.slice(0, row.size - 4)
+  if row.be32(contents.size) == crc.crc32(0, contents) { contents } else { none }
+}
 
 // Only the seed is encrypted. The rest, such as the user's name, the used steps and earlier seeds'
 // fingerprints, is as safe as the store keeps it.

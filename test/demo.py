@@ -201,7 +201,7 @@ with tempfile.TemporaryDirectory() as folder:
     assert run("status", "ida")[1].startswith("misses: 5, tries left: 0, locked")
 
     # That room is within what README.md gives, apart from the demo's revision.
-    assert room - 8 <= 125 + len("ida") + len(seed_text), room
+    assert room - 8 <= 130 + len("ida") + len(seed_text), room
 
     # A hundred processes that guess at once get five tries between them.
     began = time.time()

@@ -71,7 +71,7 @@ test "a right code gets in only if a wrong one in its place would have been coun
 
 // The room that README.md gives for a row.
 fn room_for(user: Str, letters: Str, earlier_seeds: Int) -> Int {
-  125 + user.size + letters.size + 60 * earlier_seeds
+  130 + user.size + letters.size + 60 * earlier_seeds
 }
 
 test "in the room that README.md gives, Ann is locked, unlocked and let in" {
