@@ -231,6 +231,7 @@ Enrolling, removing and storing:
 - If `from_bytes` reads what `to_bytes` wrote, the skew, the format, the count, the lock and the
   used steps, including earlier seeds', are as they were. That the seed is too is only tested. A
   removed user's row can always be written and read, and comes back with no seed.
+- `from_bytes` can't read what `to_bytes` wrote once any one bit of it is flipped.
 
 Where the proofs stop:
 - They cover calls that come one after another. Races are only tested.
@@ -258,6 +259,7 @@ an enrolment's fields.
 - That a seed is stored only as ciphertext, comes back whole, and can't be read for another user or
   with another key. So a used code stays used if its seed is enrolled again after a restart.
 - That in a store that ignores case, an encrypted seed works under every spelling of its user's name.
+- That a row whose end is cut off can't be read.
 - That different seeds have different fingerprints, so that a new one starts afresh.
 - That enrolments which earlier versions wrote can still be read, and removed.
 - The demo's store, and the fakes.

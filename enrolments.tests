@@ -109,6 +109,12 @@ test "any row is read as it was written, and not at all if it's cut or has a bit
   var row = stored.to_row()
   expect Stored.from_row(row) == stored
   for size in 0..row.size { expect Stored.from_row(row[..size]) is none }
+
+  // A cut row is refused even if, by chance, it ends in the right checksum.
+  for size in 0..row.size - 4 {
+    expect Stored.from_row(with_checksum(copy row[..size])) is none
+  }
+
   row[flip / 8 % row.size] ^= 1 << (flip % 8)
   expect Stored.from_row(row) is none
 }

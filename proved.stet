@@ -206,6 +206,7 @@ pub fn is_read_after_flip(
 
   var row = was.to_bytes()
   if at >= row.size { return false }
+  proof enrolments.change_shows(row, at, row[at] ^ (1 << bit))
   row[at] ^= 1 << bit
   _ = enrolments.from_bytes(row, user, storage_key, names) catch _ { return false }
   true

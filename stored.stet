@@ -51,6 +51,8 @@ const marker: u8 = 0xff
 const absent = Int.min_value()
 
 fn Stored.to_row(self) -> List<u8> {
+  claim is_intact(result) and @is_laid_out_in(result[..result.size - 4])
+
   var row: List<u8> = [marker]
   row.put_be64(u64.wrap(@skew))
   row.put_be64(u64.wrap(@last_step else absent))
@@ -67,6 +69,12 @@ fn Stored.to_row(self) -> List<u8> {
 }
 
 fn Stored.from_row(row: [u8]) -> Stored? {
+  claim every stored: Stored {
+    if is_intact(row) and stored.is_laid_out_in(row[..row.size - 4]) { result == stored }
+  }
+
+  claim if result is not none { is_intact(row) or row.first() is some(0x80..=0x9f) }
+
   // An earlier version's row begins as any record does, and has no checksum. Every such byte is at
   // least two bits from the marker, so a flipped bit can't make a row pass for one of those.
   if row.first() is some(0x80..=0x9f) { return bytes.try_decode<Stored>(row) }
@@ -95,11 +103,15 @@ fn Stored.from_row(row: [u8]) -> Stored? {
 fn number_at(contents: [u8], at: Int) -> Int? { Int.wrap(try contents.be64(at)) }
 
 fn with_checksum(take contents: List<u8>) -> List<u8> {
+  claim is_intact(result) and result[..result.size - 4] == old contents
+
   contents.put_be32(crc.crc32(0, contents))
   contents
 }
 
 fn without_checksum(row: [u8]) -> [u8]? {
+  claim result == if is_intact(row) { row[..row.size - 4] } else { none }
+
   contents = try row.slice(0, row.size - 4)
   if row.be32(contents.size) == crc.crc32(0, contents) { contents } else { none }
 }
@@ -136,5 +148,42 @@ pub fn from_bytes(encoded: [u8], user: Str, storage_key: keys.Key, names: Names)
     last_step: stored.last_step,
     retired: stored.retired,
     lockout: stored.lockout,
+  }
+}
+
+spec fn is_intact(row: [u8]) -> Bool {
+  row.size >= 4 and big_endian(row[row.size - 4..]) == crc.crc32_of(0, row[..row.size - 4])
+}
+
+spec fn Stored.is_laid_out_in(self, contents: [u8]) -> Bool {
+  contents.size >= 33
+    and contents[0] == marker
+    and number_at(contents, 1) == @skew
+    and number_at(contents, 9) == (@last_step else absent)
+    and number_at(contents, 17) == @lockout.misses
+    and number_at(contents, 25) == (@lockout.end?.micros() else absent)
+    and bytes.spells(contents[33..], Settled {
+      seed: @seed,
+      digits: @digits,
+      step_length: @step_length,
+      retired: @retired,
+    })
+}
+
+// Changing any one byte shows, even one of the checksum's own.
+pub proof fn change_shows(row: [u8], at: Int, byte: u8) {
+  require is_intact(row), 0 <= at < row.size, byte != row[at]
+
+  claim not is_intact(row.with_item_at(at, byte))
+
+  end = row.size - 4
+  changed = row.with_item_at(at, byte)
+  if at < end {
+    crc.crc32_shows_change(0, row[..end], at, byte)
+    prove changed[..end] == row[..end].with_item_at(at, byte)
+    prove changed[end..] == row[end..]
+  } else {
+    prove changed[..end] == row[..end]
+    big_endian_order(changed[end..], row[end..])
   }
 }
