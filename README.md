@@ -231,6 +231,9 @@ Enrolling, removing and storing:
 - If `from_bytes` reads what `to_bytes` wrote, the skew, the format, the count, the lock and the
   used steps, including earlier seeds', are as they were. That the seed is too is only tested. A
   removed user's row can always be written and read, and comes back with no seed.
+- Whatever a row says, `from_bytes` only tries to decrypt its seed under the given user's name, or
+  with `:ignore_case` under one that differs just in ASCII case. That this fails for another user's
+  seed is only tested.
 - `from_bytes` can't read what `to_bytes` wrote once any one bit of it is flipped.
 
 Where the proofs stop:

@@ -112,6 +112,13 @@ fn decode_new(text: Str) -> NewKey fails InvalidSeed {
   NewKey.of(decode(text)) else fail InvalidSeed.too_short
 }
 
+pub spec fn is_context_for(words: Str, user: Str, names: Names) -> Bool {
+  match names {
+    :exact => words == context(user)
+    :ignore_case => any name: Text { words == context(name) and name.equals_no_case_ascii(user) }
+  }
+}
+
 // Like authenticator apps, this ignores case, spaces, padding and any bits after the last whole
 // byte. Many services make a seed from random letters, so those bits often aren't zero.
 fn decode(text: Str) -> Key fails InvalidSeed {

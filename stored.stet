@@ -134,6 +134,9 @@ pub fn Enrolment.to_bytes(self) -> List<u8> fails StorageError {
 
 pub fn from_bytes(encoded: [u8], user: Str, storage_key: keys.Key, names: Names) -> Enrolment
     fails StorageError | KeyUnavailable {
+  // Whatever the row says, its seed is only ever decrypted as this user's.
+  claim before keys.unseal(_, context, _) { seeds.is_context_for(context, user, names) }
+
   stored = Stored.from_row(encoded) else fail StorageError.damaged
   var seed: Seed? = none
   if stored.seed is some(encrypted) {
