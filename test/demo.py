@@ -64,6 +64,16 @@ REMOVED_ROW = (
     "03"
 )
 
+# A row of the fifth version, for Jo, who signed in with another seed, then used SEED's step
+# 59,977,893, and then had five misses.
+CHECKSUMMED_ROW = (
+    "1b9bce68d021bb85ffffffffffffffffff00000000039330a500000000000000050006647cc3e037028492b6"
+    "b1cee9ec1df1061b80c3c901838a3e214f14b9424a6f5852426562464a4b444558366477424f6c6b47515f47"
+    "5949796a4f6845576c594863595731665436725138744a44416b385663677752374e5f72316151794b69705f"
+    "774d4a396f316c617133663976595f624e67c02ea96282b1cef7fe1b80c3c901582086bf92b7988da966a54a"
+    "4b8d5062ea7333ad531a21294b2fbc24970deb449d801ba6309303b72f863e"
+)
+
 
 def code_for(step, digits=6, digest="sha256"):
     mac = hmac.digest(SEED, step.to_bytes(8, "big"), digest)
@@ -154,6 +164,18 @@ with tempfile.TemporaryDirectory() as folder:
     # And it still has its misses.
     Path(folder, "enrolments/ed").write_bytes(bytes.fromhex(ROW_WITH_MISSES))
     assert run("status", "ed")[1].startswith("misses: 5,")
+
+    # A row with a checksum is read whole, or not at all.
+    row = Path(folder, "enrolments/Jo")
+    saved = bytes.fromhex(CHECKSUMMED_ROW)
+    for damaged in [saved[:-1], saved[:24] + bytes([saved[24] ^ 1]) + saved[25:]]:
+        row.write_bytes(damaged)
+        status, output = run("status", "Jo")
+        assert status == 1 and "enrolment is damaged" in output and output.endswith(UNAVAILABLE)
+    row.write_bytes(saved)
+    assert run("status", "Jo")[1].startswith("misses: 5,")
+    assert run("unlock", "Jo") == (0, "unlocked")
+    assert run("verify", "Jo", code_for(59_977_893)) == (1, USED)
 
     # Whatever happens to a user's row, no two of their saves have the same revision.
     for number, events in enumerate(itertools.product(["enrol", "sign in", "delete"], repeat=3)):
