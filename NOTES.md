@@ -1,10 +1,7 @@
 # Notes
 
 ## Open questions
-- Should a removal forget the user's used steps too? The ticket on removal says that enrolling them
-  later, with any seed, works as for a new user. But with the same seed, hash and step length, that
-  would let a used code in again, against rule 1. So those steps stay used, and a removed user's row
-  stays in the store, with a fingerprint of each seed that they signed in with.
+None.
 
 ## Rules that must always hold
 1. Nobody signs in with a code that I've already used, or an older one, even at the same moment as
