@@ -180,13 +180,5 @@ pub proof fn change_shows(row: [u8], at: Int, byte: u8) {
   claim not is_intact(row.with_item_at(at, byte))
 
   end = row.size - 4
-  changed = row.with_item_at(at, byte)
-  if at < end {
-    crc.crc32_shows_change(0, row[..end], at, byte)
-    prove changed[..end] == row[..end].with_item_at(at, byte)
-    prove changed[end..] == row[end..]
-  } else {
-    prove changed[..end] == row[..end]
-    big_endian_order(changed[end..], row[end..])
-  }
+  if at < end { crc.crc32_shows_change(0, row[..end], at, byte) }
 }
