@@ -63,5 +63,5 @@ None.
 - A call gives up with `:contended` at its 10th conflict in a row. An earlier one isn't counted if
   the user's misses turn out to have risen, or a guesser could keep a right code out without a lock.
 - Enrolling and removing read the earlier enrolment first. So if the store can't load one, as when
-  it's damaged or its storage key is lost, both fail until that row is deleted. The user's used steps go with it, so
-  they need a new seed. A removed user's row needs no particular key.
+  it's damaged or its storage key is lost, both fail until that row is deleted. The user's used
+  steps go with it, so they need a new seed. A removed user's row needs no particular key.

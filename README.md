@@ -73,8 +73,9 @@ fn main() {
 
 The skew starts at 0, and stays within 10 steps either way (`max_skew`).
 
-A seed needs at least ten bytes, which is 16 letters without spaces or padding. A user whom an earlier
-version enrolled with a shorter one can still sign in and be removed, but should be given a new one.
+A seed needs at least ten bytes, which is 16 letters without spaces or padding. A user whom an
+earlier version enrolled with a shorter one can still sign in and be removed, but should be given a
+new one.
 
 ## Wrong guesses
 A check that's refused as `:wrong` is a miss. A malformed or already used code isn't. The fifth miss
@@ -134,10 +135,11 @@ exact, unless your store says that it ignores case:
 Names that differ only in the case of ASCII letters are then one user, and `user` can be the
 caller's spelling or the store's own. Only say so if it's true, or `ann`'s seed would work in a row
 of `Ann`'s.
-- **If your store equates any other spellings,** such as `É` and `é`, or a name with a space after it,
-  settle on one spelling before you call this package.
+- **If your store equates any other spellings,** such as `É` and `é`, or a name with a space after
+  it, settle on one spelling before you call this package.
 - A seed that an earlier version encrypted only works if `from_bytes` is given the spelling that it
-  was enrolled with, until its row is next saved. So if you have such rows, pass the caller's spelling.
+  was enrolled with, until its row is next saved. So if you have such rows, pass the caller's
+  spelling.
 
 ### How much room a row needs
 Allow **130 bytes, plus the bytes of the user's name, plus one for each letter of the base32 seed,
@@ -207,15 +209,15 @@ Wrong guesses:
   until something clears the count.
 - A guesser who doesn't get in leaves the skew and the used steps alone. Any lock that they start
   ends within the longest wait of the latest time that their checks read from the clock.
-- No check changes the size of what `to_bytes` writes. So under any limit on that size, a store has
-  room for a sign-in only if it has room for a miss in its place.
+- No check changes the size of what `to_bytes` writes for the enrolment that it loaded. So under any
+  limit on that size, a store has room for a sign-in only if it has room for a miss in its place.
 - `status` saves nothing, and reports the user's count, tries and lock. `unlock` changes nothing but
   the count and the lock, which it clears.
 
 Enrolling, removing and storing:
 - Enrolling saves only for the given user, in the given format, and with no skew. The seed that it
-  saves has at least ten bytes. Getting it from the caller's base32, and that ten bytes are enough to
-  be enrolled, are only tested.
+  saves has at least ten bytes. Getting it from the caller's base32 is only tested, and so is that
+  ten bytes aren't refused.
 - A used step is still used whenever the same seed, hash and step length come back, whatever was
   enrolled or removed in between. An enrolment starts with no other used steps. Seeds are told apart
   by a fingerprint, which is an HMAC under the seed.
@@ -240,8 +242,9 @@ Where the proofs stop:
 - They cover calls that come one after another. Races are only tested.
 - They take the store at its word. It has to return what was last saved, never reuse a user's
   revision, and compare and save in one step.
-- They only limit guesses whose misses are saved. A store that goes by what's in a row, and saves a
-  sign-in but refuses a miss, gives a guesser unlimited tries.
+- They only limit guesses whose misses are saved. **A store that saves a sign-in but refuses a miss
+  gives a guesser unlimited tries.** That takes one that goes by what's in a row, as a limit on its
+  compressed size does.
 - It's steps that are used up, and not digits. A used code can come round again by chance, or if the
   same seed is enrolled with a longer step.
 - They assume the library's claims, and that memory doesn't run out.
@@ -261,7 +264,7 @@ an enrolment's fields.
 - The default limit.
 - That a seed is stored only as ciphertext, comes back whole, and can't be read for another user or
   with another key. So a used code stays used if its seed is enrolled again after a restart.
-- That in a store that ignores case, an encrypted seed works under every spelling of its user's name.
+- That in a store that ignores case, an encrypted seed works under every spelling of the name.
 - That a row whose end is cut off can't be read.
 - That different seeds have different fingerprints, so that a new one starts afresh.
 - That enrolments which earlier versions wrote can still be read, and removed.

@@ -108,15 +108,15 @@ fn EncryptedSeed.spelling_of(self, user: Str, names: Names) -> Text {
 // seeds depend on these exact words.
 fn context(user: Str) -> Text { "timecode seed for {user}" }
 
-fn decode_new(text: Str) -> NewKey fails InvalidSeed {
-  NewKey.of(decode(text)) else fail InvalidSeed.too_short
-}
-
 pub spec fn is_context_for(words: Str, user: Str, names: Names) -> Bool {
   match names {
     :exact => words == context(user)
     :ignore_case => any name: Text { words == context(name) and name.equals_no_case_ascii(user) }
   }
+}
+
+fn decode_new(text: Str) -> NewKey fails InvalidSeed {
+  NewKey.of(decode(text)) else fail InvalidSeed.too_short
 }
 
 // Like authenticator apps, this ignores case, spaces, padding and any bits after the last whole
