@@ -1,21 +1,7 @@
-// A store that keeps each user's bytes, as a database would, and what the tests of it share.
+// A store that keeps each user's bytes, as a database would.
 
-import codec
-import keys { FakeKeys, Keys }
-import timecode { Enrolment, Format, Revision, Store }
-
-// When each test begins, this seed's code is 881794. Its last was 363154, and its next is 107972.
-pub const seed = "GEZDGNBVGY3TQOJQGEZDGNBVGY3TQOJQ"
-pub const other_seed = "JBSWY3DPEHPK3PXP"  // Its code is 957882.
-pub const format = Format { hash: :sha1 }
-
-pub fn fake_keys() -> FakeKeys {
-  FakeKeys.with_keys([("STORAGE_KEY", "a storage key that's only for these tests")])
-}
-
-pub fn storage_key() -> keys.Key { Keys.get("STORAGE_KEY") else panic("the test has fake_keys") }
-
-pub fn enrol_ann() { timecode.enrol_encrypted("Ann", seed, storage_key(), format) }
+import timecode { Enrolment, Revision, Store }
+import ./helpers { storage_key }
 
 // A store that ignores case may read a row under the caller's spelling, or under its own.
 pub type Spelling = exact | callers | lower_case
@@ -57,24 +43,3 @@ pub ByteStore is Store {
     :saved
   }
 }
-
-pub fn from_hex(lines: Str) -> List<u8> {
-  codec.from_hex(lines.replace("\n", "")) else panic("the row is in hex")
-}
-
-// The rows below are what the fourth version wrote under `fake_keys`, so never regenerate them.
-// test/demo.py has rows of every version, with real encryption.
-
-// Ann, just after `enrol_ann`.
-pub const earlier_new_row = """
-  879221f428af4392b6b1cee9ec1df182241f2248e000e000061b80c3c90182214f14b958524151414141414141414141
-  414141414141414141414141414141414141414141414445794d7a51314e6a63344f5441784d6a4d304e5459334f446b
-  775f6b6c4277714642554a585872306b365f4569364c77c07e5760
-  """
-
-// Ann, after 363154 was accepted and she then had four misses.
-pub const earlier_row_with_misses = """
-  879221f428af4392b6b1cee9ec1df182241f2248e0041bb781950320061b80c3c90182214f14b9585241514141414141
-  41414141414141414141414141414141414141414141414141414445794d7a51314e6a63344f5441784d6a4d304e5459
-  334f446b775f6b6c4277714642554a585872306b365f4569364c77c07e5760
-  """

@@ -2,7 +2,8 @@
 
 import keys { Keys }
 import timecode { Store, Time, verify }
-import ./byte_store { ByteStore, enrol_ann, fake_keys }
+import ./byte_store { ByteStore }
+import ./helpers { enrol_ann_encrypted, fake_keys, miss }
 
 with Keys, keys.KeyChecks = fake_keys(), Time = timecode.FakeTime {}, Store = ByteStore {}
 
@@ -17,7 +18,7 @@ fn each_flip(row: [u8]) -> List<List<u8>> {
 fn each_cut(row: [u8]) -> List<List<u8>> { List.filled_by(row.size, size => copy row[..size]) }
 
 test "a flipped bit or a lost end lets no code in, used or not" {
-  enrol_ann()
+  enrol_ann_encrypted()
   verify("Ann", "881794")
   row = Store.row("Ann")
   for damaged in each_flip(row) + each_cut(row) {
@@ -31,8 +32,8 @@ test "a flipped bit or a lost end lets no code in, used or not" {
 }
 
 test "a flipped bit doesn't end a lock, and a removed user with one can't be enrolled" {
-  enrol_ann()
-  for _ in 0..5 { expect verify("Ann", "000000") fails :wrong }
+  enrol_ann_encrypted()
+  miss(5)
   locked = Store.row("Ann")
   for damaged in each_flip(locked) {
     Store.put("Ann", damaged)
@@ -43,6 +44,6 @@ test "a flipped bit doesn't end a lock, and a removed user with one can't be enr
   timecode.remove("Ann")
   for damaged in each_flip(Store.row("Ann")) {
     Store.put("Ann", damaged)
-    expect enrol_ann() fails :unavailable
+    expect enrol_ann_encrypted() fails :unavailable
   }
 }

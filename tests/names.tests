@@ -1,30 +1,31 @@
 // Whose encrypted seed a row holds, in stores that ignore case in names and in those that don't.
 
 import keys { Keys }
-import timecode { Status, Store, Time, enrol_encrypted, verify }
-import ./byte_store {
-  ByteStore, Spelling, earlier_new_row, enrol_ann, fake_keys, format, from_hex, other_seed,
-  storage_key,
+import timecode { Store, Time, enrol_encrypted, verify }
+import ./byte_store { ByteStore, Spelling }
+import ./earlier_rows { earlier_new_row }
+import ./helpers {
+  ann_format, enrol_ann_encrypted, expect_status, fake_keys, from_hex, other_seed, storage_key,
 }
 
 with Keys, keys.KeyChecks = fake_keys(), Time = timecode.FakeTime {}, Store = ByteStore {}
 
 test "in a store that ignores case, every call works under every spelling" {
   Store.spelling = each(Spelling.callers, Spelling.lower_case)
-  enrol_ann()
+  enrol_ann_encrypted()
   expect verify("ann", "881794") succeeds
   expect verify("ANN", "881794") fails :already_used
   expect verify("ANN", "000000") fails :wrong
-  expect timecode.status("Ann") == Status { misses: 1, tries_left: 4, locked_until: none }
+  expect_status(1, 4)
   timecode.unlock("ann")
   timecode.remove("ann")
   expect verify("Ann", "107972") fails :not_enrolled
-  enrol_encrypted("aNN", other_seed, storage_key(), format)
+  enrol_encrypted("aNN", other_seed, storage_key(), ann_format)
   expect verify("Ann", "957882") succeeds
 }
 
 test "names are exact unless the store says otherwise" {
-  enrol_ann()
+  enrol_ann_encrypted()
   expect timecode.from_bytes(Store.row("Ann"), "ann", storage_key()) fails :cannot_decrypt
 }
 
@@ -40,8 +41,8 @@ test "another user's bytes, copied over Ann's, don't sign anyone in as her" {
     each((Spelling.exact, "ann"), (Spelling.callers, "bob"), (Spelling.lower_case, "bob"))
 
   Store.spelling = spelling
-  enrol_ann()
-  enrol_encrypted(other, other_seed, storage_key(), format)
+  enrol_ann_encrypted()
+  enrol_encrypted(other, other_seed, storage_key(), ann_format)
   Store.put("Ann", Store.row(other))
   expect verify("Ann", "957882") fails :unavailable
 }
@@ -66,7 +67,7 @@ test "a row works for just the names that its store takes for one user" (
   var asked = letters.map(letter => spell(letter.pair, letter.is_upper_later)).join("")
   if has_suffix { asked.add(" ") }
   Store.spelling = spelling
-  enrol_encrypted(enrolled, other_seed, storage_key(), format)
+  enrol_encrypted(enrolled, other_seed, storage_key(), ann_format)
   if Store.rows.has(Store.row_name(asked)) {
     expect verify(asked, "957882") succeeds
     expect verify(enrolled, "957882") fails :already_used

@@ -3,9 +3,10 @@
 import codec
 import keys { Keys }
 import timecode { Format, Limit, Refusal, Store, Time, app_code, verify }
-import ./byte_store {
-  ByteStore, earlier_new_row, earlier_row_with_misses, enrol_ann, fake_keys, format, from_hex, seed,
-  storage_key,
+import ./byte_store { ByteStore }
+import ./earlier_rows { earlier_new_row, earlier_row_with_misses }
+import ./helpers {
+  ann_format, ann_seed, answer_to, enrol_ann_encrypted, fake_keys, from_hex, miss, storage_key,
 }
 
 with Keys, keys.KeyChecks = fake_keys(), Time = timecode.FakeTime {}, Store = ByteStore {}
@@ -15,7 +16,7 @@ type Start = enrolled | signed_in | enrolled_earlier | missed_earlier
 fn row_for(start: Start) -> List<u8> {
   match start {
     :enrolled | :signed_in => {
-      enrol_ann()
+      enrol_ann_encrypted()
       if start is :signed_in { verify("Ann", "363154") }
       Store.row("Ann")
     }
@@ -31,11 +32,6 @@ test "whatever the limit on size, twenty wrong codes keep the right one out" {
   expect verify("Ann", "881794") fails _
 }
 
-fn answer_to(code: Str, limit: Limit) -> Text {
-  verify("Ann", code, limit: limit) catch problem { return "{problem}" }
-  "accepted"
-}
-
 type Misses = Int where 0 <= it <= 30
 type Years = Int where 0 <= it <= 10_000
 
@@ -46,14 +42,11 @@ test "a right code gets in only if a wrong one in its place would have been coun
   limit: Limit,
 ) {
   Store.put("Ann", row_for(start))
-  for _ in 0..misses {
-    expect verify("Ann", "000000", limit: Limit { misses: 100 }) fails :wrong
-  }
-
+  miss(misses, Limit { misses: 100 })
   count = timecode.status("Ann").misses
   row = Store.row("Ann")
   Time.advance(8760h * years)
-  right = app_code(seed, Time.now(), format)
+  right = app_code(ann_seed, Time.now(), ann_format)
 
   // This finds the least room in which the right code gets in.
   var room = row.size - 10
@@ -65,7 +58,7 @@ test "a right code gets in only if a wrong one in its place would have been coun
   }
 
   Store.put("Ann", row)
-  expect verify("Ann", "000000", limit: limit) fails :wrong
+  miss(1, limit)
   expect timecode.status("Ann").misses == count + 1
 }
 
@@ -75,7 +68,7 @@ fn room_for(user: Str, letters: Str, earlier_seeds: Int) -> Int {
 }
 
 test "in the room that README.md gives, Ann is locked, unlocked and let in" {
-  Store.size_limit = room_for("Ann", seed, 0)
+  Store.size_limit = room_for("Ann", ann_seed, 0)
   Store.put("Ann", row_for(each(Start.enrolled, Start.enrolled_earlier)))
   for guess in 0..5 { expect verify("Ann", guess.zero_pad(6)) fails :wrong }
   expect verify("Ann", "881794") fails Refusal.locked(Time.now() + 1m)
