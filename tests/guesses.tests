@@ -1,44 +1,21 @@
 import keys { FakeKeys, Keys }
 import tasks
-import time
 import timecode { Format, Limit, Refusal, Status, Store, Time, app_code, verify }
+import ./helpers {
+  ann_format, ann_seed, answer_to, at, enrol_ann, expect_status, miss, other_seed, restart,
+}
 
 with timecode, Keys, keys.KeyChecks = FakeKeys.new()
 
-// Ann's code is 881794 from 09:00:00, when each test begins, and 107972 from 09:00:30.
-const seed = "GEZDGNBVGY3TQOJQGEZDGNBVGY3TQOJQ"
-const format = Format { hash: :sha1 }
-
-fn enrol_ann() { timecode.enrol("ann", seed, format) }
-
-fn at(clock: Str) -> Moment {
-  time.parse("2027-03-01T{clock}Z") else panic("it's a time of day")
-}
-
-fn miss(times: Int = 1, limit: Limit = Limit {}) {
-  for _ in 0..times { expect verify("ann", "000000", limit: limit) fails :wrong }
-}
-
 fn expect_locked_until(end: Moment, code: Str = "000000", limit: Limit = Limit {}) {
-  expect verify("ann", code, limit: limit) fails Refusal.locked(end)
-}
-
-fn expect_status(misses: timecode.Count, tries_left: timecode.Count, locked_until: Moment? = none) {
-  expect timecode.status("ann") == Status { misses, tries_left, locked_until }
-}
-
-// Replaces Ann's enrolment with what a store on disk would have after a restart.
-fn restart(key: keys.Key) {
-  :found(enrolment, revision) = Store.load("ann") else panic("Ann is enrolled")
-  expect Store.save("ann", timecode.from_bytes(enrolment.to_bytes(), "ann", key), revision)
-    is :saved
+  expect verify("Ann", code, limit: limit) fails Refusal.locked(end)
 }
 
 test "an accepted code clears the count" {
   enrol_ann()
   miss(4)
   expect_status(4, 1)
-  expect verify("ann", "881794") succeeds
+  expect verify("Ann", "881794") succeeds
   expect_status(0, 5)
   miss(5)
   expect_locked_until(at("09:01:00"))
@@ -53,12 +30,12 @@ test "five misses keep every code out for a minute, and then the right one works
   expect Store.save.calls.size == 6
   Time.moment = at("09:01:00")
   expect_status(5, 1)
-  expect verify("ann", "107972") succeeds
+  expect verify("Ann", "107972") succeeds
 }
 
 // Misses at the very end of the lock that Ann is in.
 fn miss_again() {
-  Time.moment = timecode.status("ann").locked_until else panic("Ann is locked")
+  Time.moment = timecode.status("Ann").locked_until else panic("Ann is locked")
   miss()
 }
 
@@ -89,32 +66,32 @@ test "time alone never lowers the count" {
 
 test "a used or malformed code isn't a miss" {
   enrol_ann()
-  verify("ann", "881794")
+  verify("Ann", "881794")
   miss(4)
-  for _ in 0..10 { expect verify("ann", "881794") fails :already_used }
-  for _ in 0..10 { expect verify("ann", "12345") fails :malformed }
+  for _ in 0..10 { expect verify("Ann", "881794") fails :already_used }
+  for _ in 0..10 { expect verify("Ann", "12345") fails :malformed }
   expect_status(4, 1)
 }
 
 test "a lock outlasts an enrolment with the same seed, but not one with another" {
   enrol_ann()
   miss(5)
-  timecode.enrol("ann", seed, Format { ..format, digits: 8 })
+  timecode.enrol("Ann", ann_seed, Format { ..ann_format, digits: 8 })
   expect_locked_until(at("09:01:00"), "73881794")
   expect_status(5, 0, at("09:01:00"))
-  timecode.enrol("ann", "JBSWY3DPEHPK3PXP", format)
+  enrol_ann(other_seed)
   expect_status(0, 5)
-  expect verify("ann", "957882") succeeds
+  expect verify("Ann", "957882") succeeds
 }
 
 test "the count is kept for the same seed, however it's spelled or stored" {
   enrol_ann()
   miss(3)
   timecode.enrol_encrypted(
-    "ann",
-    each(seed, seed.lower_ascii()[..], "{seed} AAAA"[..]),
+    "Ann",
+    each(ann_seed, ann_seed.lower_ascii()[..], "{ann_seed} AAAA"[..]),
     Keys.random(),
-    format,
+    ann_format,
   )
   expect_status(3, 2)
 }
@@ -123,12 +100,12 @@ test "another seed, hash or step length clears the lock, and going back doesn't 
   enrol_ann()
   miss(5)
   (next_seed, next_format) = each(
-    ("JBSWY3DPEHPK3PXP", format),
-    (seed, Format { hash: :sha256 }),
-    (seed, Format { ..format, step_length: 60s }),
+    (other_seed, ann_format),
+    (ann_seed, Format { hash: :sha256 }),
+    (ann_seed, Format { ..ann_format, step_length: 60s }),
   )
 
-  timecode.enrol("ann", next_seed, next_format)
+  timecode.enrol("Ann", next_seed, next_format)
   expect_status(0, 5)
   enrol_ann()
   expect_status(0, 5)
@@ -143,12 +120,12 @@ test "a repeated enrolment that races with guesses loses none of them" {
 
 test "unlocking clears the count and the lock, and nothing else" {
   enrol_ann()
-  verify("ann", "107972")
+  verify("Ann", "107972")
   miss(5)
-  timecode.unlock("ann")
+  timecode.unlock("Ann")
   expect_status(0, 5)
-  expect Store.enrolment("ann")?.skew == 1
-  expect verify("ann", "107972") fails :already_used
+  expect Store.enrolment("Ann")?.skew == 1
+  expect verify("Ann", "107972") fails :already_used
 }
 
 test "the help desk's calls tell a missing user from a store that's down" {
@@ -164,7 +141,7 @@ test "the tries left follow the settings that status is given" {
   enrol_ann()
   miss(3)
   (misses, tries_left) = each((10, 7), (4, 1), (2, 1))
-  expect timecode.status("ann", Limit { misses })
+  expect timecode.status("Ann", Limit { misses })
     == Status { misses: 3, tries_left, locked_until: none }
 }
 
@@ -173,18 +150,18 @@ test "an unlock that races with a sign-in doesn't bring its code back" {
   miss(4)
   _ = simulate(
     only: [],
-    () => tasks.all(() => verify("ann", "881794"), () => timecode.unlock("ann")),
+    () => tasks.all(() => verify("Ann", "881794"), () => timecode.unlock("Ann")),
   )
-  expect verify("ann", "881794") fails :already_used
+  expect verify("Ann", "881794") fails :already_used
 }
 
 test "a used code gets the same answer as any other during a lock, and stays used" {
   enrol_ann()
-  verify("ann", "881794")
+  verify("Ann", "881794")
   miss(5)
   expect_locked_until(at("09:01:00"), "881794")
   Time.moment = at("09:01:00")
-  expect verify("ann", "881794") fails :already_used
+  expect verify("Ann", "881794") fails :already_used
 }
 
 test "the caller sets the count that locks, and the first and longest waits" {
@@ -208,7 +185,7 @@ test "a lock keeps its end, whatever later checks set" {
 
 test "each user has their own count and lock" {
   enrol_ann()
-  timecode.enrol("bob", seed, format)
+  timecode.enrol("bob", ann_seed, ann_format)
   miss(5)
   expect verify("bob", "881794") succeeds
   expect_locked_until(at("09:01:00"))
@@ -219,15 +196,15 @@ test "a store that doesn't save answers a right code and a wrong one alike" {
   answer: Store.save = each(:failed, :timed_out, :canceled, :malformed, :cut_short(:saved))
   for code in ["000000", "881794"] {
     Store.save.answer_next(answer)
-    expect verify("ann", code) fails :unavailable
+    expect verify("Ann", code) fails :unavailable
     for _ in 0..10 { Store.save.answer_next(:conflict) }
-    expect verify("ann", code) fails :contended
+    expect verify("Ann", code) fails :contended
   }
 }
 
 test "the count and the lock outlast a restart" {
   key = Keys.random()
-  timecode.enrol_encrypted("ann", seed, key, format)
+  timecode.enrol_encrypted("Ann", ann_seed, key, ann_format)
   miss(4)
   restart(key)
   miss()
@@ -235,17 +212,12 @@ test "the count and the lock outlast a restart" {
   expect_locked_until(at("09:01:00"), "881794")
 }
 
-fn answer_to(code: Str, limit: Limit = Limit {}) -> Text {
-  verify("ann", code, limit: limit) catch problem { return "{problem}" }
-  "accepted"
-}
-
 test "a failing store, a hundred guesses at once and a restart give a guesser just five tries" {
   key = Keys.random()
-  timecode.enrol_encrypted("ann", seed, key, format)
+  timecode.enrol_encrypted("Ann", ann_seed, key, ann_format)
   for code in ["000000", "881794"] {
     Store.save.answer_next(:failed)
-    expect verify("ann", code) fails :unavailable
+    expect verify("Ann", code) fails :unavailable
   }
 
   // The package keeps nothing between calls, so each is as good as a server. test/demo.py has real
@@ -285,40 +257,40 @@ RacedStore is Store {
     take enrolment: timecode.Enrolment,
     expected: timecode.Revision?,
   ) -> Store.save {
-    status = timecode.status("ann") catch _ { return :failed }
+    status = timecode.status("Ann") catch _ { return :failed }
     if status.misses < @misses { _ = answer_to("000000", Limit { misses: 100 }) }
     Store.save(user, enrolment, expected)
   }
 }
 
-test "misses that don't lock Ann can't keep out her code, an unlock or an enrolment" {
+type Call = verify | unlock | enrol | remove
+
+test "misses that don't lock Ann can't keep out her code, an unlock, an enrolment or a removal" {
   enrol_ann()
-  call = each("verify", "unlock", "enrol")
+  call = each(Call.all)
   with Store = RacedStore { misses: 30 } {
     match call {
-      "verify" => verify("ann", "881794")
-      "unlock" => timecode.unlock("ann")
-      else => timecode.enrol("ann", "JBSWY3DPEHPK3PXP")
+      :verify => verify("Ann", "881794")
+      :unlock => timecode.unlock("Ann")
+      :enrol => timecode.enrol("Ann", other_seed)
+      :remove => timecode.remove("Ann")
     }
   }
 
   expect Store.save.calls.size == 1 + 30 * 2 + 1
-  expect_status(0, 5)
-}
-
-test "nor can they keep her from being removed" {
-  enrol_ann()
-  with Store = RacedStore { misses: 30 } { timecode.remove("ann") }
-  expect Store.save.calls.size == 1 + 30 * 2 + 1
-  expect timecode.status("ann") fails :not_enrolled
+  if call is :remove {
+    expect timecode.status("Ann") fails :not_enrolled
+  } else {
+    expect_status(0, 5)
+  }
 }
 
 test "ten conflicts that no miss explains still end a call" {
   enrol_ann()
   miss(3)
   for _ in 0..30 { Store.save.answer_next(:conflict) }
-  expect verify("ann", "881794") fails :contended
-  expect timecode.unlock("ann") fails :contended
+  expect verify("Ann", "881794") fails :contended
+  expect timecode.unlock("Ann") fails :contended
   expect enrol_ann() fails :contended
   expect Store.save.calls.size == 4 + 30
 }
@@ -340,7 +312,8 @@ type Event =
 
 type Events = List<Event> where it.size <= 40
 
-// The ticket's rules for one seed. Ann's clock is exact, and 000000 is never right in these hours.
+// The rules under "Wrong guesses" in README.md, for one seed. Ann's clock is exact, and 000000 is
+// never right in these hours.
 data Model { misses: Size = 0, lock_end: Moment? = none, is_removed: Bool = false }
 
 fn Model.locked_until(self) -> Moment? {
@@ -354,16 +327,16 @@ fn Model.miss(edit self, settings: Settings) {
   @lock_end = Time.now() + 1s * min(seconds, settings.longest_wait)
 }
 
-test "checks, unlocks, enrolments and restarts agree with a model of the ticket" (events: Events) {
+test "checks, unlocks, enrolments and restarts agree with a model of the lock" (events: Events) {
   key = Keys.random()
-  var model = Model {}, current = seed, used = List<(Str, Int)>()
-  timecode.enrol_encrypted("ann", current, key, format)
+  var model = Model {}, current = ann_seed, used = List<(Str, Int)>()
+  timecode.enrol_encrypted("Ann", current, key, ann_format)
   for event in events {
     match event {
       :check(guess, settings) => {
         step = Time.now().seconds() / 30
         code: Text = match guess {
-          :right => app_code(current, Time.now(), format)
+          :right => app_code(current, Time.now(), ann_format)
           :wrong => "000000"
           :malformed => "12"
         }
@@ -375,45 +348,45 @@ test "checks, unlocks, enrolments and restarts agree with a model of the ticket"
         }
 
         if model.is_removed {
-          expect verify("ann", code, limit: limit) fails :not_enrolled
+          expect verify("Ann", code, limit: limit) fails :not_enrolled
         } else if model.locked_until() is some(end) {
           expect_locked_until(end, code, limit)
         } else if guess is :malformed {
-          expect verify("ann", code, limit: limit) fails :malformed
+          expect verify("Ann", code, limit: limit) fails :malformed
         } else if guess is :wrong {
           miss(1, limit)
           model.miss(settings)
         } else if used.any(((earlier, last)) => earlier == current and last >= step) {
-          expect verify("ann", code, limit: limit) fails :already_used
+          expect verify("Ann", code, limit: limit) fails :already_used
         } else {
-          expect verify("ann", code, limit: limit) succeeds
+          expect verify("Ann", code, limit: limit) succeeds
           used.push((current, step))
           model = Model {}
         }
       }
       :move_clock(seconds) => Time.advance(1s * seconds)
       :end_lock => if model.locked_until() is some(end) { Time.moment = end }
-      :unlock if model.is_removed => expect timecode.unlock("ann") fails :not_enrolled
+      :unlock if model.is_removed => expect timecode.unlock("Ann") fails :not_enrolled
       :unlock => {
-        timecode.unlock("ann")
+        timecode.unlock("Ann")
         model = Model {}
       }
       :enrol(is_other) => {
-        next = if is_other { "JBSWY3DPEHPK3PXP" } else { seed }
-        timecode.enrol_encrypted("ann", next, key, format)
+        next = if is_other { other_seed } else { ann_seed }
+        timecode.enrol_encrypted("Ann", next, key, ann_format)
         if next != current or model.is_removed { model = Model {} }
         current = next
       }
       :restart => restart(key)
-      :remove if model.is_removed => expect timecode.remove("ann") fails :not_enrolled
+      :remove if model.is_removed => expect timecode.remove("Ann") fails :not_enrolled
       :remove => {
-        timecode.remove("ann")
+        timecode.remove("Ann")
         model = Model { is_removed: true }
       }
     }
 
     if model.is_removed {
-      expect timecode.status("ann") fails :not_enrolled
+      expect timecode.status("Ann") fails :not_enrolled
       continue
     }
 
@@ -423,6 +396,6 @@ test "checks, unlocks, enrolments and restarts agree with a model of the ticket"
       if locked_until is none { max(5 - model.misses, 1) } else { 0 },
       locked_until,
     )
-    expect Store.enrolment("ann")?.skew == 0
+    expect Store.enrolment("Ann")?.skew == 0
   }
 }
