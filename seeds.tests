@@ -1,4 +1,5 @@
 import keys { FakeKeys, Keys }
+import ./tests/helpers { other_seed }
 
 // The seeds of RFC 6238's examples, which repeat "1234567890" to the size of the hash.
 fn rfc_seed(hash: Hash) -> Seed {
@@ -47,8 +48,7 @@ test "a seed that's empty or isn't base32 is refused" {
 test "Bob's seed isn't decrypted as Ann's, whoever her row says that it's for"
     with Keys, keys.KeyChecks = FakeKeys.new() {
   key = Keys.random()
-  bobs = storable_from_base32("JBSWY3DPEHPK3PXP", :sha1, "bob", key).encrypted()
-    else panic("it has a key")
+  bobs = storable_from_base32(other_seed, :sha1, "bob", key).encrypted() else panic("it has a key")
   user: Text? = each(none, "", "bob", "ann", "Ann")
   expect decrypt(EncryptedSeed { ..bobs, user }, "ann", key, each(Names.all)) is none
 }
