@@ -47,3 +47,16 @@ test "a flipped bit doesn't end a lock, and a removed user with one can't be enr
     expect enrol_ann_encrypted() fails :unavailable
   }
 }
+
+test "a byte that's added to a row fails every call, until the row is put right" {
+  enrol_ann_encrypted()
+  row = Store.row("Ann")
+  Store.put("Ann", row + [0])
+  expect verify("Ann", "881794") fails :unavailable
+  expect timecode.status("Ann") fails :unavailable
+  expect timecode.unlock("Ann") fails :unavailable
+  expect timecode.remove("Ann") fails :unavailable
+  expect enrol_ann_encrypted() fails :unavailable
+  Store.put("Ann", row)
+  expect verify("Ann", "881794") succeeds
+}

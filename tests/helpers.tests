@@ -17,7 +17,7 @@ pub fn at(clock: Str) -> Moment {
 }
 
 pub fn from_hex(lines: Str) -> List<u8> {
-  codec.from_hex(lines.replace("\n", "")) else panic("the row is in hex")
+  codec.from_hex(lines.replace("\n", "").replace(" ", "")) else panic("the row is in hex")
 }
 
 pub fn fake_keys() -> FakeKeys {

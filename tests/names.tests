@@ -36,6 +36,15 @@ test "an earlier version's seed works under its own spelling, and under any once
   expect verify("ann", "107972") succeeds
 }
 
+test "asking for a status doesn't save an earlier version's row again, but an unlock does" {
+  Store.spelling = :callers
+  Store.put("Ann", from_hex(earlier_new_row))
+  expect_status(0, 5)
+  expect verify("ann", "881794") fails :unavailable
+  timecode.unlock("Ann")
+  expect verify("ann", "881794") succeeds
+}
+
 test "another user's bytes, copied over Ann's, don't sign anyone in as her" {
   (spelling, other) =
     each((Spelling.exact, "ann"), (Spelling.callers, "bob"), (Spelling.lower_case, "bob"))

@@ -5,7 +5,10 @@ import keys { Keys }
 import timecode { Store, Time, app_code, enrol_encrypted, verify }
 import ./byte_store { ByteStore }
 import ./earlier_rows { one_byte_row, three_byte_row }
-import ./helpers { ann_format, enrol_ann, enrol_ann_encrypted, fake_keys, from_hex, storage_key }
+import ./helpers {
+  ann_format, at, enrol_ann, enrol_ann_encrypted, expect_status, fake_keys, from_hex, miss,
+  other_seed, storage_key,
+}
 
 with timecode, Keys, keys.KeyChecks = fake_keys()
 
@@ -31,6 +34,25 @@ test "a seed that was cut short is refused, and leaves Ann as she was" {
   expect verify("Ann", "881794") succeeds
   expect answer_to_enrolling("jbsw y3dp ehpk 3pxp", is_encrypted) == "enrolled"
   expect verify("Ann", "957882") succeeds
+}
+
+test "a seed that's too short doesn't end a lock, even one that a lower limit made longer"
+    with Store = ByteStore {} {
+  enrol_ann_encrypted()
+  miss(4)
+  miss(1, timecode.Limit { misses: 2 })
+  expect_status(5, 0, at("09:08:00"))
+  expect enrol_ann_encrypted("JBSWY") fails :too_short
+  expect_status(5, 0, at("09:08:00"))
+}
+
+test "a short seed is reported before a key that refuses, and that before a store that's down" {
+  enrol_ann_encrypted()
+  Store.is_down = true
+  Keys.seal.answer_next(:refused)
+  expect enrol_ann_encrypted("JBSWY") fails :too_short
+  expect enrol_ann_encrypted(other_seed) fails timecode.KeyUnavailable(_)
+  expect enrol_ann_encrypted(other_seed) fails :unavailable
 }
 
 type SeedSize = Int where 1 <= it <= 16
