@@ -1,5 +1,8 @@
 #!/usr/bin/env python3
-"""Runs the built demo with real files, keys and time, against codes that Python works out."""
+"""Runs the built demo with real files, keys and time, against codes that Python works out.
+
+Each scenario starts with an empty store. To run just some of them, give their names as arguments.
+"""
 
 import base64
 import fcntl
@@ -10,6 +13,7 @@ import re
 import resource
 import signal
 import subprocess
+import sys
 import tempfile
 import time
 from concurrent.futures import ThreadPoolExecutor, wait
@@ -18,6 +22,10 @@ from datetime import datetime
 from pathlib import Path
 
 SEED = b"12345678901234567890"
+SEED_TEXT = base64.b32encode(SEED).decode()
+OTHER_SEED_TEXT = "JBSWY3DPEHPK3PXP"
+STORAGE_KEY = "a storage key that's only for this test"
+
 USED = "refused: the code, or a later one, has already been used"
 WRONG = "refused: the code is wrong or has expired"
 UNAVAILABLE = "error: the store of enrolments failed or didn't answer"
@@ -86,6 +94,16 @@ def current_step(seconds=30):
     return int(time.time()) // seconds
 
 
+def current_code():
+    return code_for(current_step())
+
+
+def wrong_code():
+    """Returns a code that won't be right for the next few minutes."""
+    nearby = {code_for(current_step() + offset) for offset in range(-1, 9)}
+    return next(code for n in itertools.count() if (code := f"{n:06}") not in nearby)
+
+
 def limit_files(size):
     signal.signal(signal.SIGXFSZ, signal.SIG_IGN)
     resource.setrlimit(resource.RLIMIT_FSIZE, (size, size))
@@ -95,142 +113,191 @@ def forbid_writing():
     limit_files(0)
 
 
-with tempfile.TemporaryDirectory() as folder:
-    demo = f"{folder}/demo"
-    subprocess.run(["stet", "build", "demo/main.stet", "-o", demo], check=True)
+class Demo:
+    """The built program, and a folder of its own to keep its store in."""
 
-    def run(*args, stdin="", key="a storage key that's only for this test", **options):
-        env = {**os.environ, "STORAGE_KEY": key}
+    def __init__(self, program, folder):
+        self.program = program
+        self.folder = Path(folder)
+        self.store = self.folder / "enrolments"
+
+    def run(self, *args, stdin="", key=STORAGE_KEY, **options):
+        """Returns the exit code, and all that was printed."""
         done = subprocess.run(
-            [demo, *args],
+            [self.program, *args],
             input=stdin,
-            cwd=folder,
-            env=env,
+            cwd=self.folder,
+            env={**os.environ, "STORAGE_KEY": key},
             capture_output=True,
             text=True,
             **options,
         )
         return done.returncode, (done.stdout + done.stderr).strip()
 
+    def enrol(self, user, seed_text=SEED_TEXT):
+        assert self.run("enrol", user, stdin=seed_text) == (0, "enrolled")
+
+    def file(self, user):
+        return self.store / user
+
+    def put(self, user, row_in_hex):
+        self.store.mkdir(mode=0o700, exist_ok=True)
+        self.file(user).write_bytes(bytes.fromhex(row_in_hex))
+
     @contextmanager
-    def store_locked():
-        lock = os.open(f"{folder}/enrolments", os.O_RDONLY)
-        try:
-            fcntl.flock(lock, fcntl.LOCK_EX)
-            yield
-        finally:
-            os.close(lock)
+    def racing(self, calls):
+        """Starts a process for each call, and yields their futures while none of them can save.
 
-    seed_text = base64.b32encode(SEED).decode()
-    assert run("enrol", "ann", stdin=seed_text + "\n") == (0, "enrolled")
-    stored = Path(folder, "enrolments/ann").read_bytes()
-    assert SEED not in stored and seed_text.encode() not in stored
+        Left alone they seldom overlap, so the store's lock is held here while they all load the
+        same revision. By the end of the `with`, they have finished.
+        """
+        with ThreadPoolExecutor(len(calls)) as pool:
+            lock = os.open(self.store, os.O_RDONLY)
+            try:
+                fcntl.flock(lock, fcntl.LOCK_EX)
+                racers = [pool.submit(self.run, *call) for call in calls]
+                wait(racers, timeout=1)
+                yield racers
+            finally:
+                os.close(lock)
 
-    code = code_for(current_step())
-    status, output = run("verify", "ann", code, key="some other key, which is long enough")
-    assert status == 1 and "for another user or storage key" in output, output
 
-    # Each process starts with nothing in memory, so only the store can stop the repeats. Left alone
-    # they seldom overlap, so the store's lock is held here while they all load the same revision.
-    with ThreadPoolExecutor(8) as pool, store_locked():
-        racers = [pool.submit(run, "verify", "ann", code) for _ in range(8)]
-        finished_early, _ = wait(racers, timeout=1)
+SCENARIOS = {}
+
+
+def scenario(function):
+    SCENARIOS[function.__name__] = function
+    return function
+
+
+@scenario
+def a_seed_is_stored_encrypted(demo):
+    demo.enrol("ann", SEED_TEXT + "\n")
+    stored = demo.file("ann").read_bytes()
+    assert SEED not in stored and SEED_TEXT.encode() not in stored
+    other_key = "some other key, which is long enough"
+    exit_code, output = demo.run("verify", "ann", current_code(), key=other_key)
+    assert exit_code == 1 and "for another user or storage key" in output, output
+    assert demo.run("verify", "ann", current_code()) == (0, "accepted")
+
+
+@scenario
+def of_eight_processes_with_one_code_just_one_gets_in(demo):
+    # Each process starts with nothing in memory, so only the store can stop the repeats.
+    demo.enrol("ann")
+    code = current_code()
+    with demo.racing([("verify", "ann", code)] * 8) as racers:
+        assert not any(racer.done() for racer in racers), "a process saved without the lock"
     outcomes = sorted(racer.result() for racer in racers)
-    assert not finished_early, "a process saved without the lock"
     assert outcomes == [(0, "accepted")] + [(1, USED)] * 7, outcomes
 
-    assert run("enrol", "ann", stdin=seed_text) == (0, "enrolled")
-    assert run("verify", "ann", code) == (1, USED)
+    demo.enrol("ann")
+    assert demo.run("verify", "ann", code) == (1, USED)
 
-    # What an earlier version wrote still has its seed, format, skew and used step.
+
+@scenario
+def first_version_rows_keep_their_seed_format_skew_and_used_step(demo):
     for user, row in FIRST_VERSION_ROWS.items():
-        Path(folder, "enrolments", user).write_bytes(bytes.fromhex(row))
-        assert run("status", user) == (0, NO_MISSES)
+        demo.put(user, row)
+        assert demo.run("status", user) == (0, NO_MISSES)
     for user, code, expected in [
-        ("bo", code_for(current_step()), (0, "accepted")),
+        ("bo", current_code(), (0, "accepted")),
         ("Zoë B", code_for(19_999_994, 8, "sha1"), (1, USED)),
         ("Zoë B", code_for(current_step(60), 8, "sha1"), (1, WRONG)),
         ("Zoë B", code_for(current_step(60) - 4, 8, "sha1"), (0, "accepted")),
     ]:
-        outcome = run("verify", user, code)
+        outcome = demo.run("verify", user, code)
         assert outcome == expected, (user, code, outcome)
 
-    # It also still recognizes the seeds that it used to have.
-    Path(folder, "enrolments/cy").write_bytes(bytes.fromhex(ROW_WITH_RETIRED_SEED))
-    assert run("status", "cy") == (0, NO_MISSES)
-    assert run("enrol", "cy", stdin=seed_text) == (0, "enrolled")
-    assert run("verify", "cy", code_for(59_977_620)) == (1, USED)
 
-    # And it still has its misses.
-    Path(folder, "enrolments/ed").write_bytes(bytes.fromhex(ROW_WITH_MISSES))
-    assert run("status", "ed")[1].startswith("misses: 5,")
+@scenario
+def a_second_version_row_recognizes_the_seed_that_it_used_to_have(demo):
+    demo.put("cy", ROW_WITH_RETIRED_SEED)
+    assert demo.run("status", "cy") == (0, NO_MISSES)
+    demo.enrol("cy")
+    assert demo.run("verify", "cy", code_for(59_977_620)) == (1, USED)
 
-    # A row with a checksum is read whole, or not at all.
-    row = Path(folder, "enrolments/Jo")
+
+@scenario
+def a_third_version_row_keeps_its_misses(demo):
+    demo.put("ed", ROW_WITH_MISSES)
+    assert demo.run("status", "ed")[1].startswith("misses: 5,")
+
+
+@scenario
+def a_row_with_a_checksum_is_read_whole_or_not_at_all(demo):
     saved = bytes.fromhex(CHECKSUMMED_ROW)
     for damaged in [saved[:-1], saved[:24] + bytes([saved[24] ^ 1]) + saved[25:]]:
-        row.write_bytes(damaged)
-        status, output = run("status", "Jo")
-        assert status == 1 and "enrolment is damaged" in output and output.endswith(UNAVAILABLE)
-    row.write_bytes(saved)
-    assert run("status", "Jo")[1].startswith("misses: 5,")
-    assert run("unlock", "Jo") == (0, "unlocked")
-    assert run("verify", "Jo", code_for(59_977_893)) == (1, USED)
+        demo.put("Jo", damaged.hex())
+        exit_code, output = demo.run("status", "Jo")
+        assert exit_code == 1 and "enrolment is damaged" in output and output.endswith(UNAVAILABLE)
+    demo.put("Jo", CHECKSUMMED_ROW)
+    assert demo.run("status", "Jo")[1].startswith("misses: 5,")
+    assert demo.run("unlock", "Jo") == (0, "unlocked")
+    assert demo.run("verify", "Jo", code_for(59_977_893)) == (1, USED)
 
-    # Whatever happens to a user's row, no two of their saves have the same revision.
+
+@scenario
+def no_two_saves_of_a_user_have_the_same_revision(demo):
     for number, events in enumerate(itertools.product(["enrol", "sign in", "delete"], repeat=3)):
         user = f"user {number}"
-        row = Path(folder, "enrolments", user)
+        file = demo.file(user)
         revisions = []
         for event in ["enrol", *events]:
             if event == "delete":
-                row.unlink(missing_ok=True)
+                file.unlink(missing_ok=True)
             elif event == "enrol":
-                assert run("enrol", user, stdin=seed_text) == (0, "enrolled")
-                revisions.append(row.read_bytes()[:8])
-            elif run("verify", user, code_for(current_step())) == (0, "accepted"):
-                revisions.append(row.read_bytes()[:8])
+                demo.enrol(user)
+                revisions.append(file.read_bytes()[:8])
+            elif demo.run("verify", user, current_code()) == (0, "accepted"):
+                revisions.append(file.read_bytes()[:8])
         assert len(set(revisions)) == len(revisions), f"a revision came back in {events}"
 
+
+@scenario
+def a_slow_sign_in_does_not_bring_back_a_deleted_seed(demo):
     # A sign-in loads Di's row and waits for the lock. Meanwhile the row is deleted, and she's
     # enrolled with a new seed. Enrolling needs the lock too, so that row is made beforehand.
-    row = Path(folder, "enrolments/di")
-    assert run("enrol", "di", stdin="JBSWY3DPEHPK3PXP") == (0, "enrolled")
-    new_row = row.rename(f"{folder}/new_row")
-    assert run("enrol", "di", stdin=seed_text) == (0, "enrolled")
-    with ThreadPoolExecutor(1) as pool, store_locked():
-        racer = pool.submit(run, "verify", "di", code_for(current_step()))
-        wait([racer], timeout=1)
-        new_row.replace(row)
+    demo.enrol("di", OTHER_SEED_TEXT)
+    file_with_new_seed = demo.file("di").rename(demo.folder / "new_seed")
+    demo.enrol("di")
+    with demo.racing([("verify", "di", current_code())]) as [racer]:
+        file_with_new_seed.replace(demo.file("di"))
     assert racer.result() == (1, WRONG), racer.result()
-    assert run("verify", "di", code_for(current_step() + 1)) == (1, WRONG)
+    assert demo.run("verify", "di", code_for(current_step() + 1)) == (1, WRONG)
 
-    # While nothing can be saved, a wrong code and a right one get the same answer.
-    assert run("enrol", "flo", stdin=seed_text) == (0, "enrolled")
-    nearby = {code_for(current_step() + offset) for offset in range(-1, 9)}
-    guess = next(code for n in itertools.count() if (code := f"{n:06}") not in nearby)
-    wrong = run("verify", "flo", guess, preexec_fn=forbid_writing)
-    right = run("verify", "flo", code_for(current_step()), preexec_fn=forbid_writing)
+
+@scenario
+def while_nothing_can_be_saved_wrong_and_right_codes_get_the_same_answer(demo):
+    demo.enrol("flo")
+    wrong = demo.run("verify", "flo", wrong_code(), preexec_fn=forbid_writing)
+    right = demo.run("verify", "flo", current_code(), preexec_fn=forbid_writing)
     assert wrong == right and wrong[0] == 1 and wrong[1].endswith(UNAVAILABLE), (wrong, right)
-    assert run("status", "flo") == (0, NO_MISSES)
+    assert demo.run("status", "flo") == (0, NO_MISSES)
+    assert demo.run("verify", "flo", current_code()) == (0, "accepted")
 
-    # If there's just room for a sign-in, there's room for five misses and their lock.
-    assert run("enrol", "ida", stdin=seed_text) == (0, "enrolled")
-    assert run("verify", "ida", code_for(current_step())) == (0, "accepted")
-    room = Path(folder, "enrolments/ida").stat().st_size
+
+@scenario
+def room_for_a_sign_in_is_room_for_five_misses_and_their_lock(demo):
+    demo.enrol("ida")
+    assert demo.run("verify", "ida", current_code()) == (0, "accepted")
+    room = demo.file("ida").stat().st_size
     for _ in range(5):
-        assert run("verify", "ida", guess, preexec_fn=lambda: limit_files(room)) == (1, WRONG)
-    assert run("status", "ida")[1].startswith("misses: 5, tries left: 0, locked")
+        outcome = demo.run("verify", "ida", wrong_code(), preexec_fn=lambda: limit_files(room))
+        assert outcome == (1, WRONG), outcome
+    assert demo.run("status", "ida")[1].startswith("misses: 5, tries left: 0, locked")
 
     # That room is within what README.md gives, apart from the demo's revision.
-    assert room - 8 <= 130 + len("ida") + len(seed_text), room
+    assert room - 8 <= 130 + len("ida") + len(SEED_TEXT), room
 
-    # A hundred processes that guess at once get five tries between them.
+
+@scenario
+def a_hundred_guesses_at_once_get_five_tries_and_the_lock_can_be_ended(demo):
+    demo.enrol("flo")
     began = time.time()
-    with ThreadPoolExecutor(100) as pool, store_locked():
-        racers = [pool.submit(run, "verify", "flo", guess) for _ in range(100)]
-        wait(racers, timeout=1)
-    status, end = run("status", "flo")[1].split(" until ")
+    with demo.racing([("verify", "flo", wrong_code())] * 100) as racers:
+        pass
+    status, end = demo.run("status", "flo")[1].split(" until ")
     assert status == "misses: 5, tries left: 0, locked", status
     locked_at = datetime.fromisoformat(end.replace("Z", "+00:00")).timestamp() - 60
     assert began <= locked_at <= time.time(), end
@@ -238,51 +305,74 @@ with tempfile.TemporaryDirectory() as folder:
     outcomes = sorted(racer.result() for racer in racers)
     assert outcomes == [(1, WRONG)] * 5 + [locked] * 95, outcomes
 
-    # The help desk can let her in again.
-    assert run("verify", "flo", code_for(current_step())) == locked
-    assert run("unlock", "flo") == (0, "unlocked")
-    assert run("status", "flo") == (0, NO_MISSES)
-    assert run("verify", "flo", code_for(current_step())) == (0, "accepted")
-    for command in ["status", "unlock", "remove"]:
-        assert run(command, "bob") == (1, NOT_ENROLLED)
-    assert not Path(folder, "enrolments/bob").exists()
+    assert demo.run("verify", "flo", current_code()) == locked
+    assert demo.run("unlock", "flo") == (0, "unlocked")
+    assert demo.run("status", "flo") == (0, NO_MISSES)
+    assert demo.run("verify", "flo", current_code()) == (0, "accepted")
 
-    # A user can be removed, whichever version saved them, and then no file has their seed.
-    assert run("enrol", "ann", stdin=seed_text) == (0, "enrolled")
+
+@scenario
+def an_unknown_user_is_refused_and_gets_no_file(demo):
+    demo.enrol("ann")
+    for command in ["status", "unlock", "remove"]:
+        assert demo.run(command, "bob") == (1, NOT_ENROLLED)
+    assert not demo.file("bob").exists()
+
+
+@scenario
+def a_removal_leaves_the_seed_in_no_file_whichever_version_saved_it(demo):
+    demo.enrol("ann")
+    assert demo.run("verify", "ann", current_code()) == (0, "accepted")
+    demo.enrol("ann")
     earlier_rows = {**FIRST_VERSION_ROWS, "cy": ROW_WITH_RETIRED_SEED, "ed": ROW_WITH_MISSES}
     for user, row in earlier_rows.items():
-        Path(folder, "enrolments", user).write_bytes(bytes.fromhex(row))
+        demo.put(user, row)
     for user in ["ann", *earlier_rows]:
-        row = Path(folder, "enrolments", user)
-        [ciphertext] = re.findall(rb"[\w-]{60,}", row.read_bytes())
-        assert run("remove", user) == (0, "removed")
-        removed = row.read_bytes()
-        assert not any(ciphertext[-40:] in file.read_bytes() for file in row.parent.iterdir())
-        assert run("verify", user, code_for(current_step())) == (1, NOT_ENROLLED)
+        [ciphertext] = re.findall(rb"[\w-]{60,}", demo.file(user).read_bytes())
+        assert demo.run("remove", user) == (0, "removed")
+        removed = demo.file(user).read_bytes()
+        assert not any(ciphertext[-40:] in file.read_bytes() for file in demo.store.iterdir())
+        assert demo.run("verify", user, current_code()) == (1, NOT_ENROLLED)
         for command in ["status", "unlock", "remove"]:
-            assert run(command, user) == (1, NOT_ENROLLED)
-        assert row.read_bytes() == removed
+            assert demo.run(command, user) == (1, NOT_ENROLLED)
+        assert demo.file(user).read_bytes() == removed
 
-    # Their used steps are still there.
-    Path(folder, "enrolments/gus").write_bytes(bytes.fromhex(REMOVED_ROW))
+
+@scenario
+def a_removed_user_keeps_their_used_steps_whichever_version_removed_them(demo):
+    demo.put("cy", ROW_WITH_RETIRED_SEED)
+    assert demo.run("remove", "cy") == (0, "removed")
+    demo.put("gus", REMOVED_ROW)
     for user, step in [("cy", 59_977_620), ("gus", 59_977_754)]:
-        assert run("status", user) == (1, NOT_ENROLLED)
-        assert run("enrol", user, stdin=seed_text) == (0, "enrolled")
-        assert run("verify", user, code_for(step)) == (1, USED)
+        assert demo.run("status", user) == (1, NOT_ENROLLED)
+        demo.enrol(user)
+        assert demo.run("verify", user, code_for(step)) == (1, USED)
 
+
+@scenario
+def calls_that_were_under_way_do_not_undo_a_removal(demo):
     # Two checks and an unlock load Hal's row and wait for the lock, and meanwhile he's removed.
     # Removing needs the lock too, so that row is made beforehand.
-    row = Path(folder, "enrolments/hal")
-    assert run("enrol", "hal", stdin=seed_text) == (0, "enrolled")
-    enrolled = row.read_bytes()
-    assert run("remove", "hal") == (0, "removed")
-    removed_row = row.rename(f"{folder}/removed_row")
-    row.write_bytes(enrolled)
-    code = code_for(current_step())
-    calls = [("verify", "hal", code), ("verify", "hal", guess), ("unlock", "hal")]
-    with ThreadPoolExecutor(3) as pool, store_locked():
-        racers = [pool.submit(run, *call) for call in calls]
-        wait(racers, timeout=1)
-        removed_row.replace(row)
+    demo.enrol("hal")
+    enrolled = demo.file("hal").read_bytes()
+    assert demo.run("remove", "hal") == (0, "removed")
+    file_after_removal = demo.file("hal").rename(demo.folder / "removed")
+    demo.file("hal").write_bytes(enrolled)
+    calls = [("verify", "hal", current_code()), ("verify", "hal", wrong_code()), ("unlock", "hal")]
+    with demo.racing(calls) as racers:
+        file_after_removal.replace(demo.file("hal"))
     assert [racer.result() for racer in racers] == [(1, NOT_ENROLLED)] * 3
-    assert run("status", "hal") == (1, NOT_ENROLLED)
+    assert demo.run("status", "hal") == (1, NOT_ENROLLED)
+
+
+def main():
+    with tempfile.TemporaryDirectory() as build_folder:
+        program = f"{build_folder}/demo"
+        subprocess.run(["stet", "build", "demo/main.stet", "-o", program], check=True)
+        for name in sys.argv[1:] or SCENARIOS:
+            with tempfile.TemporaryDirectory() as folder:
+                SCENARIOS[name](Demo(program, folder))
+
+
+if __name__ == "__main__":
+    main()
