@@ -1,6 +1,6 @@
 // What's known about one user, and the rules for accepting their codes. Nothing here uses a port.
 
-part stored
+part earlier_rows, stored
 
 import ./lockouts { Limit, Lockout }
 import ./seeds { Digits, Fingerprint, Hash, Seed, Step }

@@ -103,18 +103,18 @@ test "attempts agree with a model of the spec" (attempts: Attempts) {
 }
 
 test "any row is read as it was written, and not at all if it's cut or has a bit flipped" (
-  stored: Stored,
+  row: Row,
   flip: Size,
 ) {
-  var row = stored.to_row()
-  expect Stored.from_row(row) == stored
-  for size in 0..row.size { expect Stored.from_row(row[..size]) is none }
+  var encoded = encode_row(row)
+  expect decode_any_row(encoded) == row
+  for size in 0..encoded.size { expect decode_any_row(encoded[..size]) is none }
 
   // A cut row is refused even if, by chance, it ends in the right checksum.
-  for size in 0..row.size - 4 {
-    expect Stored.from_row(with_checksum(copy row[..size])) is none
+  for size in 0..encoded.size - 4 {
+    expect decode_any_row(with_checksum(copy encoded[..size])) is none
   }
 
-  row[flip / 8 % row.size] ^= 1 << (flip % 8)
-  expect Stored.from_row(row) is none
+  encoded[flip / 8 % encoded.size] ^= 1 << (flip % 8)
+  expect decode_any_row(encoded) is none
 }
