@@ -1,13 +1,13 @@
 import ./tests/helpers { ann_seed }
 
 fn new_user(step_length: StepLength = 30s) -> Enrolment {
-  start(seeds.from_base32(ann_seed, :sha1), Format { step_length, hash: :sha1 })
+  start(seeds.from_base32(ann_seed, :sha1, :refuse_short), Format { step_length, hash: :sha1 })
 }
 
 fn at_step(step: Int) -> Moment { Moment.from_seconds(step * 30) }
 
 fn code_for(step: Step) -> Text {
-  seeds.from_base32(ann_seed, :sha1).code(step, 6).utf8_lossy()
+  seeds.from_base32(ann_seed, :sha1, :refuse_short).code(step, 6).utf8_lossy()
 }
 
 test "the window reaches its width on each side, and no further" {

@@ -1,7 +1,9 @@
 // Imports seeds, and works out their codes as RFC 4226 does. No other module can see inside a seed.
+// Its part, encrypted_seeds.stet, encrypts a seed for a store under its user's name.
+
+part encrypted_seeds
 
 import codec
-import keys
 import sha256
 import ./sha1
 import ./timecode
@@ -35,99 +37,36 @@ pub type Seed {
   hash: Hash,
   // This is only ever made while the seed is imported. If it could be made later, anyone who held a
   // Seed could read it back by choosing the storage key.
-  ciphertext: Text? = none,
-  user: Text? = none,  // The name that the ciphertext is for, as it was spelled then.
+  internal readonly encrypted: EncryptedSeed? = none,
 }
-
-// Earlier versions didn't save the user.
-pub data EncryptedSeed { ciphertext: Text, hash: Hash, user: Text? = none }
-
-// How a store compares users' names. One that ignores case only does so for ASCII letters.
-pub type Names = exact | ignore_case
-
-// The storage key is too short, is used for something else, or didn't answer.
-pub type KeyUnavailable {}
-
-KeyUnavailable is Shown {
-  fn text(self) -> LogLine { "the storage key can't be used" }
-}
+  claim if @encrypted is some(encrypted) { encrypted.hash == @hash }
 
 type Key = List<u8> where it.size > 0
 
-// A key that may be enrolled. Users whom earlier versions enrolled can have shorter ones.
-type NewKey = Key where it.size >= 10
+// A short seed can't be enrolled, since it could be found from a code or two. But an app takes one,
+// and so did earlier versions.
+pub type ShortSeeds = refuse_short | allow_short
+
+const min_size = 10
 
 // No step has this counter, so a fingerprint gives away no code. Stored enrolments depend on it.
 const fingerprint_counter: [u8; 8] = [0xff; 8]
 
-pub fn from_base32(text: Str, hash: Hash) -> Seed fails InvalidSeed {
-  key: Key = decode_new(text)
-  Seed { key: Frozen.of(Hidden(key)), hash }
-}
-
-// Like `from_base32`, but takes a short seed too, as an app does. It's for the fakes' `app_code`.
-pub fn any_from_base32(text: Str, hash: Hash) -> Seed fails InvalidSeed {
-  Seed { key: Frozen.of(Hidden(decode(text))), hash }
-}
-
-// Like `from_base32`, but the seed also carries a copy that's encrypted for this user.
-pub fn storable_from_base32(text: Str, hash: Hash, user: Str, storage_key: keys.Key) -> Seed
-    fails InvalidSeed | KeyUnavailable {
-  key: Key = decode_new(text)
-  :ok(ciphertext) = keys.Keys.seal(storage_key, context(user), key) else fail KeyUnavailable {}
-  Seed { key: Frozen.of(Hidden(key)), hash, ciphertext, user }
-}
-
-internal fn Seed.encrypted(self) -> EncryptedSeed? {
-  EncryptedSeed { ciphertext: try @ciphertext, hash: @hash, user: @user }
-}
-
-// Returns none if the seed was encrypted for another user or with another key, or has been changed.
-pub fn decrypt(seed: EncryptedSeed, user: Str, storage_key: keys.Key, names: Names) -> Seed?
-    fails KeyUnavailable {
-  spelling = seed.spelling_of(user, names)
-  bytes = keys.unseal(storage_key, context(spelling), seed.ciphertext) catch _ {
-    fail KeyUnavailable {}
-  }
-
-  key = try Key.of(try bytes)
-  Seed { key: Frozen.of(Hidden(key)), hash: seed.hash, ciphertext: seed.ciphertext, user: spelling }
-}
-
-// Returns the spelling of the user's name to decrypt with. The row may have been copied from
-// someone else's, so it's only trusted to say which letters are capitals.
-fn EncryptedSeed.spelling_of(self, user: Str, names: Names) -> Text {
-  if names is :ignore_case and @user is some(saved) and saved.equals_no_case_ascii(user) {
-    return saved
-  }
-
-  user
-}
-
-// Naming the user stops anyone from copying their own stored seed into someone else's row. Stored
-// seeds depend on these exact words.
-fn context(user: Str) -> Text { "timecode seed for {user}" }
-
-pub spec fn is_context_for(words: Str, user: Str, names: Names) -> Bool {
-  match names {
-    :exact => words == context(user)
-    :ignore_case => any name: Text { words == context(name) and name.equals_no_case_ascii(user) }
-  }
-}
-
-fn decode_new(text: Str) -> NewKey fails InvalidSeed {
-  NewKey.of(decode(text)) else fail InvalidSeed.too_short
+pub fn from_base32(text: Str, hash: Hash, short_seeds: ShortSeeds) -> Seed fails InvalidSeed {
+  Seed { key: Frozen.of(Hidden(decode(text, short_seeds))), hash }
 }
 
 // Like authenticator apps, this ignores case, spaces, padding and any bits after the last whole
 // byte. Many services make a seed from random letters, so those bits often aren't zero.
-fn decode(text: Str) -> Key fails InvalidSeed {
+fn decode(text: Str, short_seeds: ShortSeeds) -> Key fails InvalidSeed {
   letters = text.trim_chars(ascii_set(" =")).replace(" ", "")
   whole_bytes = letters.size * 5 / 8
   filler = "A".repeat(letters.size.round_up(8) - letters.size)
   var bytes = codec.from_base32(letters + filler) else fail InvalidSeed.not_base32
   bytes.truncate(whole_bytes)
-  Key.of(bytes) else fail InvalidSeed.empty
+  key = Key.of(bytes) else fail InvalidSeed.empty
+  if short_seeds is :refuse_short and key.size < min_size { fail InvalidSeed.too_short }
+  key
 }
 
 // Recognizes a seed that's enrolled again, without keeping it. This is an HMAC and not a digest,

@@ -8,7 +8,7 @@ fn rfc_seed(hash: Hash) -> Seed {
     :sha256 => 32
   }
 
-  from_base32(codec.base32("1234567890".repeat(7)[..size]), hash)
+  from_base32(codec.base32("1234567890".repeat(7)[..size]), hash, :refuse_short)
 }
 
 test "codes match RFC 4226, appendix D" {
@@ -34,21 +34,28 @@ test "a code is the number's last digits, with leading zeros" (number: u32, coun
   expect last_digits(number, count) == Int(number).zero_pad(10).last_bytes(count).bytes
 }
 
-test "any bytes can be imported" (key: Key) { expect decode(codec.base32(key)) == key }
+test "any bytes can be imported" (key: Key) {
+  expect decode(codec.base32(key), :allow_short) == key
+}
 
 test "a seed is read as an app would read it" {
-  expect decode(each("MZXW6YTBOI======", "MZXW6YTBOI", "mzxw 6ytb oi", "MZXW6YTBOL")) == "foobar"
+  expect decode(each("MZXW6YTBOI======", "MZXW6YTBOI", "mzxw 6ytb oi", "MZXW6YTBOL"), :allow_short)
+    == "foobar"
 }
 
 test "a seed that's empty or isn't base32 is refused" {
-  expect decode(each("", " ", "========", "A")) fails :empty
-  expect decode(each("MZXW6YT1", "MZ=W6YTB", "MZXW6YTé", "MY======MY")) fails :not_base32
+  expect decode(each("", " ", "========", "A"), each(ShortSeeds.all)) fails :empty
+  expect decode(
+    each("MZXW6YT1", "MZ=W6YTB", "MZXW6YTé", "MY======MY"),
+    each(ShortSeeds.all),
+  ) fails :not_base32
 }
 
 test "Bob's seed isn't decrypted as Ann's, whoever her row says that it's for"
     with Keys, keys.KeyChecks = FakeKeys.new() {
   key = Keys.random()
-  bobs = storable_from_base32(other_seed, :sha1, "bob", key).encrypted() else panic("it has a key")
+  bobs = encrypted_from_base32(other_seed, :sha1, :refuse_short, "bob", key).encrypted
+    else panic("it has a key")
   user: Text? = each(none, "", "bob", "ann", "Ann")
   expect decrypt(EncryptedSeed { ..bobs, user }, "ann", key, each(Names.all)) is none
 }

@@ -49,7 +49,7 @@ const checksum_size = 4
 // Only the seed is encrypted. The rest, such as the user's name, the used steps and earlier seeds'
 // fingerprints, is as safe as the store keeps it.
 pub fn Enrolment.to_bytes(self) -> List<u8> fails StorageError {
-  encrypted = @seed?.encrypted()
+  encrypted = @seed?.encrypted
   if encrypted is none and not @is_removed() { fail :not_encrypted }
   setup = Setup { seed: encrypted, digits: @digits, step_length: @step_length, retired: @retired }
   encode_row(Row { skew: @skew, last_step: @last_step, lockout: @lockout, setup })

@@ -46,5 +46,5 @@ pub fn app_code(seed: Str, time: Moment, format: Format = Format {}) -> Text fai
   require time >= Moment.epoch()
 
   step = (time - Moment.epoch()) / format.step_length
-  seeds.any_from_base32(seed, format.hash).code(step, format.digits).utf8_lossy()
+  seeds.from_base32(seed, format.hash, :allow_short).code(step, format.digits).utf8_lossy()
 }

@@ -97,7 +97,7 @@ pub fn enrol(user: Str, seed: Str, format: Format = Format {}) fails InvalidSeed
   claim succeeds == Store.save returned :saved
   claim if fails StoreError(problem) { is_store_at_fault(problem) }
 
-  install(user, seeds.from_base32(seed, format.hash), format)
+  install(user, seeds.from_base32(seed, format.hash, :refuse_short), format)
 }
 
 // Like `enrol`, but the store can call `Enrolment.to_bytes`, which has the seed encrypted with
@@ -111,7 +111,8 @@ pub fn enrol_encrypted(user: Str, seed: Str, storage_key: keys.Key, format: Form
   claim succeeds == Store.save returned :saved
   claim if fails StoreError(problem) { is_store_at_fault(problem) }
 
-  install(user, seeds.storable_from_base32(seed, format.hash, user, storage_key), format)
+  imported = seeds.encrypted_from_base32(seed, format.hash, :refuse_short, user, storage_key)
+  install(user, imported, format)
 }
 
 // Reads what `Enrolment.to_bytes` wrote, given the user and the key that it was enrolled with. A
