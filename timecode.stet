@@ -1,7 +1,10 @@
 // Verifies an authenticator app's time-based codes (RFC 6238). It learns how far each user's clock
-// has drifted, never accepts a code twice, and limits wrong guesses.
+// has drifted, never accepts a code twice, and limits wrong guesses. Its part, updates.stet, has
+// the one loop by which every call saves.
 
 pub module
+
+part updates
 
 must only panic explicitly
 
@@ -60,31 +63,6 @@ StoreError is Shown {
   }
 }
 
-// Apart from misses, only a sign-in, unlock, removal or enrolment of the same user causes a
-// conflict, so this many in a row suggests a faulty store, which mustn't keep a caller looping.
-const max_attempts = 10
-
-// A call's attempts to save. One that was beaten by a miss is given back, or a guesser whose limit
-// is high could keep a right code out without a lock. Their own lock is what ends that.
-type Attempts { left: Int = max_attempts, misses_seen: Count = Int.max_value() }
-
-// Begins an attempt, given the count of misses that it has loaded.
-fn Attempts.begin(edit self, misses: Count) {
-  require @left > 0
-
-  if misses <= @misses_seen { @left -= 1 }
-  @misses_seen = misses
-}
-
-spec fn Attempts.were_all_conflicts(self) -> Bool {
-  counted = max_attempts - @left
-  @left >= 0
-    and Store.save.calls.size >= counted
-    and (Store.save.calls.size == counted
-      or any Store.load(_) returned :found(was, _) { was.lockout.misses > 0 })
-    and every Store.save(_, _, _) returned answer { answer is :conflict }
-}
-
 // Imports a user's seed, given in base32 as it is to their app, and replaces any that they had. The
 // seed can never leave memory, so use `enrol_encrypted` if your store writes to a disk or a
 // database.
@@ -138,19 +116,11 @@ fn install(user: Str, seed: seeds.Seed, format: Format) fails StoreError {
   claim if fails problem { is_store_at_fault(problem) }
 
   fresh = enrolments.start(copy seed, format)
-  var attempts = Attempts {}
-  while attempts.left > 0 {
-    decreases (attempts.left, Int.max_value() - attempts.misses_seen)
-    invariant attempts.were_all_conflicts()
-
-    existing = load(user)
-    attempts.begin(existing?.0.lockout.misses else 0)
+  update(user, existing => {
     var enrolment = copy fresh
-    if existing is some((earlier, _)) { enrolment.take_over_from(earlier) }
-    if save(user, enrolment, existing?.1) { return }
-  }
-
-  fail :contended
+    if existing is some(earlier) { enrolment.take_over_from(earlier) }
+    enrolment
+  })
 }
 
 // Returns if the code is accepted, and fails otherwise. `width` is the number of steps that are
@@ -206,20 +176,14 @@ pub fn verify(user: Str, code: Str, width: Size = 1, limit: Limit = Limit {})
   claim if fails StoreError(problem) { is_store_at_fault(problem) }
 
   now = Time.now()
-  var attempts = Attempts {}
-  while attempts.left > 0 {
-    decreases (attempts.left, Int.max_value() - attempts.misses_seen)
-    invariant attempts.were_all_conflicts()
-
-    var (enrolment, revision) = load_enrolled(user)
-    attempts.begin(enrolment.lockout.misses)
+  var verdict: enrolments.Verdict = :missed  // Each try sets it, so the last is the one saved.
+  update(user, existing => {
+    var enrolment = enrolled(existing)
     verdict = enrolment.check(code, now, width, limit)
-    if not save(user, enrolment, revision) { continue }
-    if verdict is :missed { fail Refusal.wrong }
-    return
-  }
+    enrolment
+  })
 
-  fail StoreError.contended
+  if verdict is :missed { fail Refusal.wrong }
 }
 
 // Returns the user's count of misses, the tries that `limit` leaves them, and the end of their lock
@@ -238,7 +202,7 @@ pub fn status(user: Str, limit: Limit = Limit {}) -> Status fails Refusal | Stor
   claim if fails Refusal(reason) { reason is :not_enrolled }
   claim if fails StoreError(problem) { is_store_at_fault(problem) }
 
-  (enrolment, _) = load_enrolled(user)
+  enrolment = enrolled(load(user).0)
   enrolment.lockout.status(Time.now(), limit)
 }
 
@@ -258,18 +222,11 @@ pub fn unlock(user: Str) fails Refusal | StoreError uses Store {
   claim if fails Refusal(reason) { reason is :not_enrolled }
   claim if fails StoreError(problem) { is_store_at_fault(problem) }
 
-  var attempts = Attempts {}
-  while attempts.left > 0 {
-    decreases (attempts.left, Int.max_value() - attempts.misses_seen)
-    invariant attempts.were_all_conflicts()
-
-    var (enrolment, revision) = load_enrolled(user)
-    attempts.begin(enrolment.lockout.misses)
+  update(user, existing => {
+    var enrolment = enrolled(existing)
     enrolment.unlock()
-    if save(user, enrolment, revision) { return }
-  }
-
-  fail StoreError.contended
+    enrolment
+  })
 }
 
 // Removes the user's authenticator, so that they aren't enrolled. Their row stays in the store,
@@ -288,18 +245,17 @@ pub fn remove(user: Str) fails Refusal | StoreError uses Store {
   claim if fails Refusal(reason) { reason is :not_enrolled }
   claim if fails StoreError(problem) { is_store_at_fault(problem) }
 
-  var attempts = Attempts {}
-  while attempts.left > 0 {
-    decreases (attempts.left, Int.max_value() - attempts.misses_seen)
-    invariant attempts.were_all_conflicts()
-
-    var (enrolment, revision) = load_enrolled(user)
-    attempts.begin(enrolment.lockout.misses)
+  update(user, existing => {
+    var enrolment = enrolled(existing)
     enrolment.remove()
-    if save(user, enrolment, revision) { return }
-  }
+    enrolment
+  })
+}
 
-  fail StoreError.contended
+fn enrolled(take existing: Enrolment?) -> Enrolment fails Refusal {
+  enrolment = take existing else fail :not_enrolled
+  if enrolment.is_removed() { fail :not_enrolled }
+  enrolment
 }
 
 spec fn was_found_unenrolled(user: Str) -> Bool {
@@ -335,28 +291,5 @@ spec fn is_store_at_fault(problem: StoreError) -> Bool {
           or any Store.load(_) returned :found(was, _) { was.lockout.misses > 0 })
         and every Store.save(_, _, _) returned answer { answer is :conflict }
     }
-  }
-}
-
-fn load(user: Str) -> (Enrolment, Revision)? fails StoreError {
-  match Store.load(user) {
-    :found(enrolment, revision) => (enrolment, revision)
-    :missing => none
-    :failed | :timed_out | :canceled | :malformed | :cut_short(_) => fail :unavailable
-  }
-}
-
-fn load_enrolled(user: Str) -> (Enrolment, Revision) fails Refusal | StoreError {
-  (enrolment, revision) = load(user) else fail Refusal.not_enrolled
-  if enrolment.is_removed() { fail Refusal.not_enrolled }
-  (enrolment, revision)
-}
-
-// Returns false if another call changed the user's enrolment first.
-fn save(user: Str, take enrolment: Enrolment, expected: Revision?) -> Bool fails StoreError {
-  match Store.save(user, enrolment, expected) {
-    :saved => true
-    :conflict => false
-    :failed | :timed_out | :canceled | :malformed | :cut_short(_) => fail :unavailable
   }
 }
