@@ -1,19 +1,41 @@
 # timecode
 
-A Stet package that verifies an authenticator app's time-based codes (RFC 6238). It checks a code
-against the steps around the user's own clock, learns how far that clock has drifted, never
-accepts a code twice, and limits wrong guesses. A seed is imported once, and no call gives it back.
+This Stet package is for services that let users sign in with an authenticator app. It checks the
+app's time-based codes (RFC 6238), never accepts a code twice, and limits wrong guesses.
 
-Add it with `stet add PATH/TO/THIS/FOLDER auth/timecode`. You provide two ports, a clock and a
-store:
+A user's app and your service share a secret, called the *seed*. From it the app makes a new code
+for each *step* of time, which is usually 30 seconds long. You give this package the seed once, and
+no call gives it back. Phones' clocks drift, so the package learns by how many steps each user's
+clock is off, which is their *skew*. It accepts codes from a *window* of steps around that.
+
+## Enrolling a user and checking a code
+Add the package with `stet add PATH/TO/THIS/FOLDER auth/timecode`. You provide two ports, which are
+a clock and a store for each user's enrolment. This program enrols Ann, and then checks the same
+code twice.
 
 ```stet
 import auth/timecode { Enrolment, Format, Revision, Store, Time }
 
-type SystemTime {}
+fn main() {
+  with Time = StoppedTime {}, Store = MemoryStore {} {
+    // Give each user a new random seed, and tell their app the same format.
+    timecode.enrol("ann", "JBSWY3DPEHPK3PXP", Format { hash: :sha1 })
+    Console.print(sign_in("ann", "957882"))
+    Console.print(sign_in("ann", "957882"))
+  }
+}
 
-SystemTime is Time {
-  fn now(self) -> Moment { Clock.now() }
+fn sign_in(user: Str, code: Str) -> Text {
+  timecode.verify(user, code) catch timecode.Refusal(reason) { return "refused: {reason}" }
+  "welcome"
+}
+
+// This clock always says 09:00 UTC on 2027-03-01, when Ann's app shows 957882.
+// A real service has to return Clock.now() instead.
+type StoppedTime {}
+
+StoppedTime is Time {
+  fn now(self) -> Moment { Moment.from_seconds(1_803_891_600) }
 }
 
 shared type MemoryStore {
@@ -36,21 +58,19 @@ MemoryStore is Store {
     :saved
   }
 }
-
-fn sign_in(user: Str, code: Str) -> Text {
-  timecode.verify(user, code) catch timecode.Refusal(reason) { return "refused: {reason}" }
-  "welcome"
-}
-
-fn main() {
-  with Time = SystemTime {}, Store = MemoryStore {} {
-    // Give each user a new random seed, and tell their app the same format.
-    timecode.enrol("ann", "JBSWY3DPEHPK3PXP", Format { hash: :sha1 })
-    Console.print(sign_in("ann", "123456"))
-  }
-}
 ```
 
+It prints:
+
+```text
+welcome
+refused: the code, or a later one, has already been used
+```
+
+That store forgets its users when the program ends. For one that doesn't, see
+[Keeping enrolments on disk](#keeping-enrolments-on-disk).
+
+## Calls and settings
 | Call | What it does |
 |-|-|
 | `enrol(user, seed, format)` | Imports a base32 seed, in place of any that the user had. It stays sealed in memory. A bad one fails with an `InvalidSeed` (`:empty`, `:not_base32` or `:too_short`), and changes nothing. |
@@ -69,18 +89,17 @@ fn main() {
 | `width` | 1 | The steps allowed on each side of the user's skew. Each one costs an HMAC, and helps a guesser. |
 | `limit.misses` | 5 | The count of misses that locks a user, which is 1 or more |
 | `limit.first_wait` | `1m` | The first lock's length, which is positive and at most 365 days |
-| `limit.longest_wait` | `1h` | The same range. No lock is longer, even the first. |
+| `limit.longest_wait` | `1h` | The longest lock, in the same range. Even the first lock is no longer than this. |
 
-The skew starts at 0, and stays within 10 steps either way (`max_skew`).
-
-A seed needs at least ten bytes, which is 16 letters without spaces or padding. A user whom an
-earlier version enrolled with a shorter one can still sign in and be removed, but should be given a
-new one.
+The format is fixed at enrolment, as it is in the app, while the width and the limit are given to
+each check. The skew starts at 0, and stays within 10 steps either way (`max_skew`). A seed needs at
+least ten bytes, which is 16 letters without spaces or padding.
 
 ## Wrong guesses
-A check that's refused as `:wrong` is a miss. A malformed or already used code isn't. The fifth miss
-locks the user for a minute, and each further one for twice as long, up to an hour. To change that,
-pass a limit, as in `verify(user, code, limit: timecode.Limit { misses: 3, first_wait: 10s })`.
+A check that's refused as `:wrong` is a *miss*. A malformed or already used code isn't. The fifth
+miss locks the user for a minute, and each further one for twice as long, up to an hour. To change
+that, pass a limit, as in `verify(user, code, limit: timecode.Limit { misses: 3, first_wait: 10s
+})`.
 
 Until the lock's end, every check is refused as `:locked(end)` and changes nothing, whatever its
 code and settings. So anyone who can submit codes for a user can keep them locked out. Ask for their
@@ -100,11 +119,11 @@ removal is saved, and otherwise fails with a `StoreError`. From then until the u
 again, `verify`, `status`, `unlock` and `remove` refuse them as `:not_enrolled`, as they do someone
 who never was. Any later enrolment starts with no skew, misses or lock.
 
-Your store needs no change, since a removal is an ordinary save, of an `Enrolment` with no seed. So
-having a row doesn't mean that a user is enrolled. Ask `status`. The row keeps a fingerprint and the
-last used step of each seed that they signed in with, so that **a used code stays used if the same
-seed is enrolled again.** Deleting the row would lose that. Your store's backups and logs are beyond
-a removal's reach.
+To your store, a removal is an ordinary save, of an `Enrolment` with no seed. So having a *row* in
+the store doesn't mean that a user is enrolled, and you have to ask `status`. The row keeps a
+fingerprint and the last used step of each seed that they signed in with, so that **a used code
+stays used if the same seed is enrolled again.** Deleting the row would lose that. A removal can't
+reach your store's backups and logs.
 
 ## Keeping enrolments on disk
 A sealed seed can't be written anywhere, so a store that uses files or a database needs
@@ -112,19 +131,18 @@ A sealed seed can't be written anywhere, so a store that uses files or a databas
 has both that key and the stored bytes can decrypt the seed. To use it, put `may use keys` below the
 package's entry in your package.stet. The rest of the package needs no grants.
 
-An enrolment also has the user's name, and a fingerprint and the last used step of each earlier seed
-that they signed in with. Those aren't encrypted. What earlier versions wrote can still be read.
-They refuse this version's rows as damaged, so servers that share a store have to be upgraded
-together.
+Your store's `save` then writes `enrolment.to_bytes()` as the user's row, and its `load` reads the
+row with `timecode.from_bytes(bytes, user, key)`. A row also has the user's name, and a fingerprint
+and the last used step of each earlier seed that they signed in with. Those aren't encrypted.
 
 ### Damage
 A row has a checksum, even a removed user's. If any one bit is flipped or the end is cut off,
 `from_bytes` fails as `:damaged`. Your store then answers `:failed`, so every call for that user
-fails as `:unavailable`. These may go unnoticed, and can let a used code in again or end a lock:
-- Deliberate forgery. Whoever can write to the store can change anything but the seed, and mend the
-  checksum.
-- An old row that's put back, as from a backup.
-- Damage to a row that an earlier version wrote. It gets its checksum when it's next saved.
+fails as `:unavailable`.
+
+Two other changes may go unnoticed, and can let a used code in again or end a lock. One is
+deliberate forgery, since whoever can write to the store can change anything but the seed, and mend
+the checksum. The other is an old row that's put back, as from a backup.
 
 ### Names
 A seed is encrypted for its user, so a copy of it in someone else's row can't be read. Names are
@@ -135,11 +153,9 @@ exact, unless your store says that it ignores case:
 Names that differ only in the case of ASCII letters are then one user, and `user` can be the
 caller's spelling or the store's own. Only say so if it's true, or `ann`'s seed would work in a row
 of `Ann`'s.
-- **If your store equates any other spellings,** such as `É` and `é`, or a name with a space after
-  it, settle on one spelling before you call this package.
-- A seed that an earlier version encrypted only works if `from_bytes` is given the spelling that it
-  was enrolled with, until its row is next saved. So if you have such rows, pass the caller's
-  spelling.
+
+**If your store equates any other spellings,** such as `É` and `é`, or a name with a space after it,
+settle on one spelling before you call this package.
 
 ### How much room a row needs
 Allow **130 bytes, plus the bytes of the user's name, plus one for each letter of the base32 seed,
@@ -148,13 +164,13 @@ or step length counts as another. So `Ann`, whose only seed has 32 letters, need
 storage key has an ID in a key set, allow for that too.
 
 A row is the same size after a right code as after a wrong one, so in a store that's too small both
-fail as `:unavailable`. Earlier versions' rows are smaller, and grow when they're next saved, so
-**check your store's limit before you upgrade.** Apply any limit to the size of the bytes, and not
-to a size that depends on what's in them, as it does once they're compressed or escaped.
+fail as `:unavailable`. Apply any limit to the size of the bytes, and not to a size that depends on
+what's in them, as it does once they're compressed or escaped.
 
 ### The demo
 demo/main.stet is a command with such a store. It takes names as exact, so it needs a file system
-that does too. With an app that has the same seed and uses SHA-256:
+that does too. To try it, give an app that uses SHA-256 the seed below, and put the code that the
+app shows in place of 123456.
 
     stet build demo/main.stet -o tmp/demo && cd tmp
     export STORAGE_KEY=$(head -c 32 /dev/urandom | base64)
@@ -180,8 +196,73 @@ test "a code only works once" with timecode {
 A test can also set `Time.moment` and `Store.is_down`, and read `Store.enrolment("ann")?.skew`.
 That's the user's row, so it's still there after a removal.
 
+## Upgrading from an earlier version
+What earlier versions wrote can still be read, and a row takes today's form when it's next saved.
+- **Check your store's limit on size before you upgrade.** Earlier versions' rows are smaller, and
+  grow when they're next saved. See [How much room a row needs](#how-much-room-a-row-needs).
+- **Upgrade servers that share a store together.** Earlier versions refuse this version's rows as
+  damaged.
+- An earlier version's row has no checksum until it's next saved. Until then, damage to it may go
+  unnoticed, and can let a used code in again or end a lock.
+- A seed that an earlier version encrypted only works if `from_bytes` is given the spelling of the
+  name that it was enrolled with, until its row is next saved. So if your store ignores case and has
+  such rows, pass the caller's spelling.
+- A user whom an earlier version enrolled with a seed of fewer than ten bytes can still sign in and
+  be removed, but should be given a new seed.
+- Your store needs no change to support `remove`.
+
 ## What's proved
-Checking a code:
+A service can rely on these promises, within the limits below.
+- **Only a right code gets in.** It has to be the seed's code for a step in the user's window.
+- **A used code stays used.** Its step is never accepted again for that user, seed, hash and step
+  length, even if they're removed or enrolled again in between.
+- **A right code does get in,** unless it's also the code of a used step, the user is locked or the
+  store doesn't save it.
+- **Guesses are limited.** Each miss is saved before it's answered. Once the count reaches the
+  limit, each miss starts a lock, and no code gets in during a lock.
+- **A removed user can't sign in** until they're enrolled again.
+
+The compiler refuses a caller's attempt to read, print, log or encode an enrolled seed, or to change
+an enrolment's fields.
+
+### Where the proofs stop
+- The proofs cover calls that come one after another. Races are only tested.
+- They take the store at its word. It has to return what was last saved, never reuse a user's
+  revision, and compare and save in one step.
+- They only limit guesses whose misses are saved. **A store that saves a sign-in but refuses a miss
+  gives a guesser unlimited tries.** That takes one that goes by what's in a row, as a limit on its
+  compressed size does.
+- It's steps that are used up, and not digits. A used code can come round again by chance, or if the
+  same seed is enrolled with a longer step.
+- They assume the library's claims, and that memory doesn't run out.
+
+## What's only tested
+These are checked by tests, and aren't proved.
+- The codes match the examples in RFC 4226 and RFC 6238, sha1.stet is HMAC-SHA-1, and seeds are read
+  as apps read them.
+- Callers who race, or meet a failing store, get a code accepted at most once, and no more guesses
+  than the limit allows.
+- Other callers' misses don't make a call fail as `:contended`.
+- Calls that race with a removal don't undo it, and the encrypted seed is then nowhere in the
+  store's bytes.
+- The default limit is the one given above.
+- Different seeds have different fingerprints, so a new one starts afresh.
+- A seed is stored only as ciphertext, comes back whole, and can't be read for another user or with
+  another key. So a used code stays used if its seed is enrolled again after a restart.
+- In a store that ignores case, an encrypted seed works under every spelling of the name.
+- The room given above is enough for a row. That's only tested without a key set.
+- A row whose end is cut off can't be read.
+- Enrolments that earlier versions wrote can still be read, and removed.
+- The demo's store and the fakes work, and the first example prints what's shown.
+
+Stet's library calls its cryptography experimental, and no cryptographer has read this package's
+SHA-1.
+
+## The proofs in detail
+Each of these is proved, unless it says otherwise, and [the same limits](#where-the-proofs-stop)
+apply.
+
+### Checking a code
 - An accepted code is the seed's code for a step in the window around the learned skew, and that
   step is later than the last accepted one. The code that was last accepted is refused, whatever the
   clock says.
@@ -199,7 +280,7 @@ Checking a code:
 - Codes are compared by a function that the compiler doesn't let branch on their bytes. That's about
   the source, and only that comparison. No test measures timing.
 
-Wrong guesses:
+### Counting misses
 - A miss adds one to the count. At the limit or above, it locks the user for the first wait, doubled
   for each miss beyond the limit and cut to the longest wait. It changes nothing else. A success
   clears the count and the lock. (A count stops at the largest Int, and a lock at the last Moment.)
@@ -214,7 +295,7 @@ Wrong guesses:
 - `status` saves nothing, and reports the user's count, tries and lock. `unlock` changes nothing but
   the count and the lock, which it clears.
 
-Enrolling, removing and storing:
+### Enrolling and removing
 - Enrolling saves only for the given user, in the given format, and with no skew. The seed that it
   saves has at least ten bytes. Getting it from the caller's base32 is only tested, and so is that
   ten bytes aren't refused.
@@ -230,6 +311,8 @@ Enrolling, removing and storing:
   unlocks lets a code in.
 - `verify`, `unlock` and `remove` only ask to save the given user's row, over the revision that they
   loaded.
+
+### Writing and reading a row
 - If `from_bytes` reads what `to_bytes` wrote, the skew, the format, the count, the lock and the
   used steps, including earlier seeds', are as they were. That the seed is too is only tested. A
   removed user's row can always be written and read, and comes back with no seed.
@@ -237,37 +320,3 @@ Enrolling, removing and storing:
   with `:ignore_case` under one that differs just in ASCII case. That this fails for another user's
   seed is only tested.
 - `from_bytes` can't read what `to_bytes` wrote once any one bit of it is flipped.
-
-Where the proofs stop:
-- They cover calls that come one after another. Races are only tested.
-- They take the store at its word. It has to return what was last saved, never reuse a user's
-  revision, and compare and save in one step.
-- They only limit guesses whose misses are saved. **A store that saves a sign-in but refuses a miss
-  gives a guesser unlimited tries.** That takes one that goes by what's in a row, as a limit on its
-  compressed size does.
-- It's steps that are used up, and not digits. A used code can come round again by chance, or if the
-  same seed is enrolled with a longer step.
-- They assume the library's claims, and that memory doesn't run out.
-
-The compiler refuses a caller's attempt to read, print, log or encode an enrolled seed, or to change
-an enrolment's fields.
-
-## What's only tested
-- That the codes are those of the examples in RFC 4226 and RFC 6238, that sha1.stet is HMAC-SHA-1,
-  and that seeds are read as apps read them.
-- That callers who race, or meet a failing store, get a code accepted at most once, and no more
-  guesses than the limit allows.
-- That the room given above is enough for a row. That's without a key set.
-- That calls which race with a removal don't undo it, and that the encrypted seed is then nowhere in
-  the store's bytes.
-- That other callers' misses don't make a call fail as `:contended`.
-- The default limit.
-- That a seed is stored only as ciphertext, comes back whole, and can't be read for another user or
-  with another key. So a used code stays used if its seed is enrolled again after a restart.
-- That in a store that ignores case, an encrypted seed works under every spelling of the name.
-- That a row whose end is cut off can't be read.
-- That different seeds have different fingerprints, so that a new one starts afresh.
-- That enrolments which earlier versions wrote can still be read, and removed.
-- The demo's store, and the fakes.
-
-The library calls its cryptography experimental, and no cryptographer has read this package's SHA-1.
