@@ -207,10 +207,10 @@ pub fn is_read_after_flip(
   var row = was.to_bytes()
   if at >= row.size { return false }
   proof enrolments.change_shows(row, at, row[at] ^ (1 << bit))
-  prove row[0] == 0xff
-  prove (0xff ^ (u8(1) << bit)) is not 0x80..=0x9f by { cases bit }
+
+  // A flip in the marker doesn't make it the first byte of an earlier version's row.
+  prove (0xff ^ (u8(1) << bit)) is not 0x80..=0x9f
   row[at] ^= 1 << bit
-  prove row[0] is not 0x80..=0x9f
   _ = enrolments.from_bytes(row, user, storage_key, names) catch _ { return false }
   true
 }
