@@ -59,6 +59,8 @@ pub fn from_base32(text: Str, hash: Hash, short_seeds: ShortSeeds) -> Seed fails
 // Like authenticator apps, this ignores case, spaces, padding and any bits after the last whole
 // byte. Many services make a seed from random letters, so those bits often aren't zero.
 fn decode(text: Str, short_seeds: ShortSeeds) -> Key fails InvalidSeed {
+  claim if succeeds and short_seeds is :refuse_short { result.size >= 10 }
+
   letters = text.trim_chars(ascii_set(" =")).replace(" ", "")
   whole_bytes = letters.size * 5 / 8
   filler = "A".repeat(letters.size.round_up(8) - letters.size)
